@@ -1,0 +1,16 @@
+# Notes
+
+## Open questions about the spec
+- **Where does a value go when ordered books don't say?** `low < high` and `low < medium` leave `high` and `medium` open. The spec allows only success or a conflict, so the union succeeds, and the earlier book's value comes first. That choice then counts as part of the new book's order, so many books should be united in one call, and not two at a time.
+- **Where does a new value go in a book that's both open and ordered?** At the top, so that no code changes. To put it elsewhere, unite the book with one that shows its place.
+- **What happens to the order when the lumped values aren't neighbors?** No place for the lump would be true, so the new book is unordered.
+- **Can an ordered book be united with an unordered one?** No. It's refused, since the answer would either lose an order or invent one.
+- **Does "values of any type" include floats?** No. A value has to be usable as a Map's key, which a float isn't in Stet. A Decimal is.
+
+## Rules that must always hold
+1. Each value in a book has one code, and the codes run from 0 with no gaps. Adding a value changes no other code, and a closed book takes no new value.
+2. Recoding never changes an answer, unless I asked for it to be lumped.
+3. A missing answer stays missing, and no other answer ever becomes missing.
+4. A union keeps every value and every book's order. If that can't be done, I'm told of values that the books really do order incompatibly.
+5. Codes from different books are never compared or mixed without recoding.
+6. Trimming drops just the values that nobody used, and lumping merges just the rare ones. Neither turns an order around.
