@@ -1,0 +1,108 @@
+part of codebook
+
+// In an ordered book, a value with a lower code ranks lower.
+pub type Order = ordered | unordered
+
+// Whether a book takes values that it doesn't have yet.
+pub type Growth = open | closed
+
+// A list of distinct values, each of which has its position as its code number. The contents are
+// shared, so a column or a code can carry its book without copying it.
+pub type Book<T: Key + Copy + Owned> {
+  listed: Frozen<List<T>>,
+  numbers: Frozen<Map<T, Int>>,
+  pub readonly order: Order,
+  pub readonly growth: Growth,
+}
+  claim @listed.size == @numbers.size
+  claim every number, value in @listed { @numbers.get(value) == number }
+  claim every value, number in @numbers { 0 <= number < @listed.size and @listed[number] == value }
+
+// The map is left out since it follows from the list, and two shared lists compare in constant
+// time.
+Book<T> is Equal {
+  fn equals(self, other: Self) -> Bool {
+    @order == other.order and @growth == other.growth and @listed == other.listed
+  }
+}
+
+pub data RepeatedValue<T: Owned> { value: T }
+pub data UnknownValue<T: Owned> { value: T }
+
+pub RepeatedValue<T: Shown + Owned> is Shown {
+  fn text(self) -> Text { "{@value} is listed twice" }
+}
+
+pub UnknownValue<T: Shown + Owned> is Shown {
+  fn text(self) -> Text { "{@value} isn't in the code book" }
+}
+
+// Numbers the values from 0, in the order given. A repeat is refused, since skipping it would shift
+// the codes of all the values after it.
+pub fn Book.new(values: [T], order: Order, growth: Growth) -> Book<T> fails RepeatedValue<T> {
+  claim succeeds == values.all_distinct(value => value)
+  claim if succeeds { result.values() == values and result.order == order }
+  claim if succeeds { result.growth == growth }
+
+  var book = Book<T>.empty(order, growth)
+  for at, value in values {
+    invariant book.values() == values[..at] and book.order == order and book.growth == growth
+
+    if book.has(value) { fail RepeatedValue<T> { value } }
+    book.include(value)
+  }
+
+  book
+}
+
+pub fn Book.empty(order: Order, growth: Growth) -> Book<T> {
+  Book { listed: Frozen.of(List<T>()), numbers: Frozen.of(Map<T, Int>()), order, growth }
+}
+
+pub fn Book.size(self) -> Size { @listed.size }
+
+// The values, in the order of their codes.
+pub fn Book.values(self) -> [T] { @listed.value }
+
+pub fn Book.has(self, value: T) -> Bool {
+  claim result == @values().has(value)
+
+  @numbers.has(value)
+}
+
+// Gives a new value the next code, which in an ordered book ranks it highest. A value that's
+// already there changes nothing, even in a closed book.
+pub fn Book.add(edit self, value: T) fails UnknownValue<T> {
+  claim fails == (@growth == :closed and not (old self).has(value))
+  claim @values()
+    == if fails or (old self).has(value) {
+      (old self).values()
+    } else {
+      (old self).values() + [value]
+    }
+
+  claim @order == old @order and @growth == old @growth
+
+  if @growth == :closed and not @has(value) { fail UnknownValue<T> { value } }
+  @include(value)
+}
+
+// Adds a value even to a closed book, so it's for books that are still being built.
+fn Book.include(edit self, value: T) {
+  claim @values()
+    == if (old self).has(value) { (old self).values() } else { (old self).values() + [value] }
+
+  claim @order == old @order and @growth == old @growth
+
+  if @has(value) { return }
+  number = @size()
+  @numbers.edit_value(numbers => { numbers[value] = number })
+  @listed.edit_value(listed => listed.push(value))
+}
+
+fn Book.number_of(self, value: T) -> Int? {
+  claim (result is not none) == @has(value)
+  claim if result is some(number) { 0 <= number < @size() and @values()[number] == value }
+
+  try @numbers.get(value)
+}

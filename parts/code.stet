@@ -1,0 +1,86 @@
+part of codebook
+
+// One value's code, which remembers its book. The fields are private so that a user's `==` and `<`
+// don't compile, which leaves only the comparisons that check the books.
+pub type Code<T: Key + Copy + Owned> { owner: Book<T>, position: Int }
+  claim 0 <= @position < @owner.size()
+
+pub type Comparison = lower | same | higher
+
+pub data DifferentBooks {}
+pub data NoOrder {}
+
+pub DifferentBooks is Shown {
+  fn text(self) -> Text {
+    "the codes belong to different code books, and have to be recoded first"
+  }
+}
+
+pub NoOrder is Shown {
+  fn text(self) -> Text { "the code book has no order" }
+}
+
+pub fn Book.code_of(self, value: T) -> Code<T>? {
+  claim (result is not none) == @has(value)
+  claim if result is some(code) { code.value() == value and code.book() == self }
+
+  Code { owner: self, position: try @number_of(value) }
+}
+
+// The code that a stored number stands for in this book.
+pub fn Book.code_at(self, number: Int) -> Code<T>? {
+  claim (result is not none) == (0 <= number < @size())
+  claim if result is some(code) { code.number() == number and code.book() == self }
+
+  if 0 <= number < @size() { Code { owner: self, position: number } } else { none }
+}
+
+pub fn Code.book(self) -> read Book<T> { @owner }
+
+pub fn Code.value(self) -> read T { @owner.values()[@position] }
+
+// The bare number, for storing. It means nothing without its book.
+pub fn Code.number(self) -> Int { @position }
+
+pub fn Code.matches(self, other: Code<T>) -> Bool fails DifferentBooks {
+  claim fails == (@book() != other.book())
+  claim if succeeds { result == (@value() == other.value()) }
+
+  @owner.check_same(other.owner)
+  @position == other.position
+}
+
+// Says how this code's value ranks against the other's.
+pub fn Code.compare(self, other: Code<T>) -> Comparison fails DifferentBooks | NoOrder {
+  claim succeeds == (@book() == other.book() and @book().order == :ordered)
+  claim if succeeds { @book().ranks_as(@value(), other.value(), result) }
+
+  @owner.check_same(other.owner)
+  @owner.check_ordered()
+  compare_numbers(@position, other.position)
+}
+
+fn Book.check_same(self, other: Book<T>) fails DifferentBooks {
+  if self != other { fail DifferentBooks {} }
+}
+
+fn Book.check_ordered(self) fails NoOrder {
+  if @order == :unordered { fail NoOrder {} }
+}
+
+fn compare_numbers(a: Int, b: Int) -> Comparison {
+  if a < b { :lower } else if a == b { :same } else { :higher }
+}
+
+// Whether the book has both values, and lists the first before the second.
+pub spec fn Book.lists_before(self, first: T, second: T) -> Bool {
+  @numbers.get(first) is some(a) and @numbers.get(second) is some(b) and a < b
+}
+
+pub spec fn Book.ranks_as(self, a: T, b: T, comparison: Comparison) -> Bool {
+  match comparison {
+    :lower => @lists_before(a, b)
+    :same => a == b
+    :higher => @lists_before(b, a)
+  }
+}
