@@ -2,4 +2,6 @@
 
 pub module
 
-part parts/book, parts/code
+part parts/book, parts/code, parts/column
+
+import ./packed { Packed }

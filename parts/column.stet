@@ -1,0 +1,126 @@
+part of codebook
+
+// Rows of values, some of them missing, stored as the codes of one book. The column has its own
+// version of that book, so if it's open, a new value is added for this column alone.
+pub type Column<T: Key + Copy + Owned> { owner: Book<T>, rows: Packed }
+  claim every row in 0..@rows.size() {
+    if @rows.get(row) is some(number) { number < @owner.size() }
+  }
+
+pub data UnknownNumber { row: Int, number: Int }
+
+pub UnknownNumber is Shown {
+  fn text(self) -> Text {
+    "row {@row} has the code {@number}, which isn't in the code book"
+  }
+}
+
+pub fn Column.new(book: Book<T>) -> Column<T> { Column { owner: book, rows: Packed.new() } }
+
+pub fn Column.encode(book: Book<T>, values: [T?]) -> Column<T> fails UnknownValue<T> {
+  claim succeeds == values.all(value => book.accepts(value))
+  claim if succeeds { result.holds(values) and result.book().grew_from(book) }
+
+  var column = Column<T>.new(book)
+  for at, value in values {
+    invariant column.holds(values[..at]) and column.book().grew_from(book)
+    invariant values[..at].all(each => book.accepts(each))
+
+    column.push(value)
+  }
+
+  column
+}
+
+// Loads stored numbers. Only the caller can know that they were stored with this book.
+pub fn Column.from_numbers(book: Book<T>, numbers: [Int?]) -> Column<T> fails UnknownNumber {
+  claim succeeds == every number in numbers {
+    if number is some(n) { 0 <= n < book.size() }
+  }
+
+  claim if succeeds { result.book() == book and result.numbers() == numbers }
+
+  var rows = Packed.new()
+  for row, stored in numbers {
+    invariant rows.size() == row and every done in 0..row { rows.get(done) == numbers[done] }
+    invariant every number in numbers[..row] {
+      if number is some(n) { 0 <= n < book.size() }
+    }
+
+    if stored is some(number) and not 0 <= number < book.size() {
+      fail UnknownNumber { row, number }
+    }
+
+    rows.push(stored)
+  }
+
+  Column { owner: book, rows }
+}
+
+pub fn Column.book(self) -> read Book<T> { @owner }
+
+pub fn Column.size(self) -> Size { @rows.size() }
+
+// A row's value, or none if it's missing.
+pub fn Column.value(self, row: Int) -> read T? {
+  require 0 <= row < @size()
+
+  @owner.values()[try @rows.get(row)]
+}
+
+// A row's code, or none if its value is missing.
+pub fn Column.code(self, row: Int) -> Code<T>? {
+  require 0 <= row < @size()
+  claim if result is some(code) {
+    @value(row) == code.value() and code.book() == @book()
+  } else {
+    @value(row) is none
+  }
+
+  Code { owner: @owner, position: try @rows.get(row) }
+}
+
+pub fn Column.values(self) -> List<T?> {
+  claim @holds(result)
+
+  List.filled_by(@size(), row => @value(row))
+}
+
+// The bare numbers, for storing along with the book's values.
+pub fn Column.numbers(self) -> List<Int?> { List.filled_by(@size(), row => @rows.get(row)) }
+
+// Adds a row. If the book is closed and lacks the value, nothing changes.
+pub fn Column.push(edit self, value: T?) fails UnknownValue<T> {
+  claim succeeds == (old self).book().accepts(value)
+  claim @book().grew_from((old self).book())
+  claim @size() == (old self).size() + Int(succeeds)
+  claim every row in 0..(old self).size() { @value(row) == (old self).value(row) }
+  claim if succeeds { @value((old self).size()) == value }
+
+  if value is some(present) {
+    number = @owner.number_of(present) else {
+      @owner.add(present)
+      @owner.size() - 1
+    }
+
+    @rows.push(number)
+  } else {
+    @rows.push(none)
+  }
+}
+
+pub spec fn Column.holds(self, values: [T?]) -> Bool {
+  @size() == values.size and every row, value in values { @value(row) == value }
+}
+
+pub spec fn Book.accepts(self, value: T?) -> Bool {
+  if value is some(present) { @growth == :open or @values().has(present) } else { true }
+}
+
+// Whether this is the earlier book, apart from values that were added at its end if it's open.
+pub spec fn Book.grew_from(self, earlier: Book<T>) -> Bool {
+  @order == earlier.order
+    and @growth == earlier.growth
+    and earlier.values().is_prefix_of(@values())
+    and (@growth == :open or @size() == earlier.size())
+}

@@ -1,0 +1,46 @@
+import codebook { Book, Column, UnknownNumber, UnknownValue }
+
+fn scale() -> Book<Text> { Book<Text>.new(["low", "medium", "high"], :ordered, :closed) }
+
+test "a column stores codes, and gives its values back" {
+  column = Column.encode(scale(), ["high", none, "low"])
+  expect column.size() == 3 and column.book() == scale()
+  expect column.numbers() == [2, none, 0] and column.values() == ["high", none, "low"]
+  expect column.value(0) == "high" and column.value(1) is none
+  expect column.code(2)?.value() == "low" and column.code(1) is none
+}
+
+test "a value that a closed book lacks is refused, and doesn't become a missing row" {
+  expect Column.encode(scale(), ["low", "huge"]) fails UnknownValue { value: "huge" }
+
+  var column = Column.encode(scale(), ["low"])
+  expect column.push("huge") fails UnknownValue { value: "huge" }
+  expect column.values() == ["low"] and column.book() == scale()
+}
+
+test "an open book grows for each column by itself" {
+  book = Book<Text>.new(["tea"], :unordered, :open)
+  home = Column.encode(book, ["milk", "tea", "milk"])
+  work = Column.encode(book, ["coffee"])
+  expect home.book().values() == ["tea", "milk"] and home.numbers() == [1, 0, 1]
+  expect work.book().values() == ["tea", "coffee"] and book.values() == ["tea"]
+}
+
+test "a stored number has to be in the book" {
+  expect Column.from_numbers(scale(), [1, none]).values() == ["medium", none]
+
+  number = each(-1, 3, 256, Int.min_value(), Int.max_value())
+  expect Column.from_numbers(scale(), [0, number]) fails UnknownNumber { row: 1, number }
+}
+
+test "a column comes back from its book's values and its numbers" (values: List<u8?>) {
+  column = Column.encode(Book<u8>.empty(:unordered, :open), values)
+  book = Book<u8>.new(column.book().values(), :unordered, :open)
+  expect Column.from_numbers(book, column.numbers()).values() == values
+}
+
+test "a value that is itself none isn't a missing row" {
+  nothing: Int? = none
+  column = Column.encode(Book<Int?>.empty(:unordered, :open), [some(nothing), none])
+  expect column.numbers() == [0, none]
+}
