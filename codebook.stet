@@ -2,6 +2,6 @@
 
 pub module
 
-part parts/book, parts/code, parts/column
+part parts/book, parts/code, parts/column, parts/column_pairs
 
 import ./packed { Packed }
