@@ -2,6 +2,6 @@
 
 pub module
 
-part parts/book, parts/code, parts/column, parts/column_pairs
+part parts/book, parts/code, parts/column, parts/column_pairs, parts/recoding
 
 import ./packed { Packed }

@@ -1,0 +1,69 @@
+part of codebook
+
+// Takes data from one book to another. `table` has the new number for each old one, or none for a
+// value that the target doesn't have.
+pub type Recoding<T: Key + Copy + Owned> {
+  pub readonly source: Book<T>,
+  pub readonly target: Book<T>,
+  pub readonly table: List<Int?>,
+}
+  claim @table.size == @source.size()
+  claim every number, value in @source.values() { @table[number] == @target.number_of(value) }
+
+pub data DroppedValue<T: Owned> { value: T }
+
+pub DroppedValue<T: Shown + Owned> is Shown {
+  fn text(self) -> Text { "{@value} is in use, but has no code in the new code book" }
+}
+
+// Matches up two books by their values. This is also how to reorder a book, give it an order or
+// close it: make the book that you want, and recode to that.
+pub fn Book.recoding_to(self, target: Book<T>) -> Recoding<T> {
+  claim result.source == self and result.target == target
+
+  Recoding { source: self, target, table: @values().map(value => target.number_of(value)) }
+}
+
+// Returns the same rows, coded by the target book. A value that the target lacks is refused, even
+// if that book is open, so that all the columns which are recoded alike end up with the same book.
+pub fn Recoding.apply(self, column: Column<T>) -> Column<T> fails DifferentBooks | DroppedValue<T> {
+  claim succeeds
+    == (column.book() == @source and every row in 0..column.size() {
+      if column.value(row) is some(value) { @target.has(value) }
+    })
+
+  claim if succeeds { result.book() == @target and result.size() == column.size() }
+  claim if succeeds {
+    every row in 0..column.size() { result.value(row) == column.value(row) }
+  }
+
+  @source.check_same(column.owner)
+  var rows = Packed.new()
+  for row in 0..column.size() {
+    invariant rows.size() == row
+    invariant every done in 0..row {
+      if column.rows.get(done) is some(number) {
+        @table[number] is some(new) and rows.get(done) is some(stored) and stored == new
+      } else {
+        rows.get(done) is none
+      }
+    }
+
+    rows.push(if column.rows.get(row) is some(number) { @new_number(number) } else { none })
+  }
+
+  Column { owner: @target, rows }
+}
+
+pub fn Recoding.apply_to_code(self, code: Code<T>) -> Code<T>
+    fails DifferentBooks | DroppedValue<T> {
+  claim succeeds == (code.book() == @source and @target.has(code.value()))
+  claim if succeeds { result.book() == @target and result.value() == code.value() }
+
+  @source.check_same(code.owner)
+  Code { owner: @target, position: @new_number(code.position) }
+}
+
+fn Recoding.new_number(self, number: Int) -> Int fails DroppedValue<T> {
+  @table[number] else fail DroppedValue<T> { value: @source.values()[number] }
+}
