@@ -2,6 +2,6 @@
 
 pub module
 
-part parts/book, parts/code, parts/column, parts/column_pairs, parts/recoding
+part parts/book, parts/code, parts/column, parts/column_pairs, parts/recoding, parts/tally
 
 import ./packed { Packed }

@@ -67,3 +67,12 @@ pub fn Recoding.apply_to_code(self, code: Code<T>) -> Code<T>
 fn Recoding.new_number(self, number: Int) -> Int fails DroppedValue<T> {
   @table[number] else fail DroppedValue<T> { value: @source.values()[number] }
 }
+
+// Whether no two codes change places.
+pub spec fn Recoding.keeps_order(self) -> Bool {
+  every high in 0..@table.size {
+    every low in 0..high {
+      if @table[low] is some(new_low) and @table[high] is some(new_high) { new_low <= new_high }
+    }
+  }
+}

@@ -1,0 +1,75 @@
+part of codebook
+
+// How often each value of a book is used. Columns that share a book can be counted one at a time,
+// so that a single recoding suits them all.
+pub type Tally<T: Key + Copy + Owned> { owner: Book<T>, counts: List<Int> }
+  claim @counts.size == @owner.size() and every count in @counts { count >= 0 }
+
+pub fn Tally.new(book: Book<T>) -> Tally<T> {
+  Tally { owner: book, counts: List.filled(book.size(), 0) }
+}
+
+pub fn Column.tally(self) -> Tally<T> {
+  claim result.book() == @book()
+  claim every value in @book().values() { result.count(value) == @rows_with(value) }
+
+  var tally = Tally<T>.new(@owner)
+  tally.add(self) catch _ { panic("the tally was made for this column's book") }
+  tally
+}
+
+pub fn Tally.book(self) -> read Book<T> { @owner }
+
+// The number of rows that have this value.
+pub fn Tally.count(self, value: T) -> Int {
+  if @owner.number_of(value) is some(number) { @counts[number] } else { 0 }
+}
+
+// Counts a column's rows too, apart from the missing ones.
+pub fn Tally.add(edit self, column: Column<T>) fails DifferentBooks {
+  claim fails == (@book() != column.book())
+  claim @book() == (old self).book()
+  claim every value in @book().values() {
+    @count(value) == (old self).count(value) + if succeeds { column.rows_with(value) } else { 0 }
+  }
+
+  @owner.check_same(column.owner)
+  for row in 0..column.size() {
+    invariant @counts.size == @owner.size()
+    invariant every number, value in @owner.values() {
+      @counts[number]
+        == (old self).counts[number] + range_list(0, row).count(done => column.value(done) == value)
+    }
+
+    if column.rows.get(row) is some(number) { @counts[number] += 1 }
+  }
+}
+
+// Makes a book without the values that no row uses. The rest stay in their order.
+pub fn Tally.trim(self) -> Recoding<T> {
+  claim result.source == @book() and result.keeps_order()
+  claim result.target.order == @book().order and result.target.growth == @book().growth
+  claim every value: T { result.target.has(value) == (@count(value) > 0) }
+
+  var target = Book<T>.empty(@owner.order, @owner.growth)
+  for number, value in @owner.values() {
+    invariant target.order == @owner.order and target.growth == @owner.growth
+    invariant every each: T {
+      target.has(each) == (@count(each) > 0 and @owner.number_of(each) is some(n) and n < number)
+    }
+
+    invariant every a: T {
+      every b: T {
+        if target.lists_before(a, b) { @owner.lists_before(a, b) }
+      }
+    }
+
+    if @counts[number] > 0 { target.include(value) }
+  }
+
+  @owner.recoding_to(target)
+}
+
+pub spec fn Column.rows_with(self, value: T) -> Int {
+  range_list(0, @size()).count(row => @value(row) == value)
+}
