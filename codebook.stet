@@ -2,6 +2,12 @@
 
 pub module
 
-part parts/book, parts/code, parts/column, parts/column_pairs, parts/recoding, parts/tally
+part parts/book
+part parts/code
+part parts/column
+part parts/column_pairs
+part parts/recoding
+part parts/tally
+part parts/lump
 
 import ./packed { Packed }

@@ -6,9 +6,12 @@ pub type Recoding<T: Key + Copy + Owned> {
   pub readonly source: Book<T>,
   pub readonly target: Book<T>,
   pub readonly table: List<Int?>,
+  lump: Lump<T>?,
 }
   claim @table.size == @source.size()
-  claim every number, value in @source.values() { @table[number] == @target.number_of(value) }
+  claim every number, value in @source.values() {
+    @table[number] == @target.number_of(@becomes(value))
+  }
 
 pub data DroppedValue<T: Owned> { value: T }
 
@@ -19,9 +22,19 @@ pub DroppedValue<T: Shown + Owned> is Shown {
 // Matches up two books by their values. This is also how to reorder a book, give it an order or
 // close it: make the book that you want, and recode to that.
 pub fn Book.recoding_to(self, target: Book<T>) -> Recoding<T> {
-  claim result.source == self and result.target == target
+  claim result.source == self and result.target == target and result.lumps_nothing()
 
-  Recoding { source: self, target, table: @values().map(value => target.number_of(value)) }
+  Recoding {
+    source: self,
+    target,
+    table: @values().map(value => target.number_of(value)),
+    lump: none,
+  }
+}
+
+// What a value is after recoding, which is itself unless it was lumped.
+pub fn Recoding.becomes(self, value: T) -> T {
+  if @lump is some(lump) { lump.applied_to(value) } else { value }
 }
 
 // Returns the same rows, coded by the target book. A value that the target lacks is refused, even
@@ -29,12 +42,18 @@ pub fn Book.recoding_to(self, target: Book<T>) -> Recoding<T> {
 pub fn Recoding.apply(self, column: Column<T>) -> Column<T> fails DifferentBooks | DroppedValue<T> {
   claim succeeds
     == (column.book() == @source and every row in 0..column.size() {
-      if column.value(row) is some(value) { @target.has(value) }
+      if column.value(row) is some(value) { @target.has(@becomes(value)) }
     })
 
   claim if succeeds { result.book() == @target and result.size() == column.size() }
   claim if succeeds {
-    every row in 0..column.size() { result.value(row) == column.value(row) }
+    every row in 0..column.size() {
+      if column.value(row) is some(value) {
+        result.value(row) == some(@becomes(value))
+      } else {
+        result.value(row) is none
+      }
+    }
   }
 
   @source.check_same(column.owner)
@@ -57,8 +76,10 @@ pub fn Recoding.apply(self, column: Column<T>) -> Column<T> fails DifferentBooks
 
 pub fn Recoding.apply_to_code(self, code: Code<T>) -> Code<T>
     fails DifferentBooks | DroppedValue<T> {
-  claim succeeds == (code.book() == @source and @target.has(code.value()))
-  claim if succeeds { result.book() == @target and result.value() == code.value() }
+  claim succeeds == (code.book() == @source and @target.has(@becomes(code.value())))
+  claim if succeeds {
+    result.book() == @target and result.value() == @becomes(code.value())
+  }
 
   @source.check_same(code.owner)
   Code { owner: @target, position: @new_number(code.position) }
@@ -66,6 +87,10 @@ pub fn Recoding.apply_to_code(self, code: Code<T>) -> Code<T>
 
 fn Recoding.new_number(self, number: Int) -> Int fails DroppedValue<T> {
   @table[number] else fail DroppedValue<T> { value: @source.values()[number] }
+}
+
+pub spec fn Recoding.lumps_nothing(self) -> Bool {
+  every value: T { @becomes(value) == value }
 }
 
 // Whether no two codes change places.

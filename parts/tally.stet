@@ -47,7 +47,7 @@ pub fn Tally.add(edit self, column: Column<T>) fails DifferentBooks {
 
 // Makes a book without the values that no row uses. The rest stay in their order.
 pub fn Tally.trim(self) -> Recoding<T> {
-  claim result.source == @book() and result.keeps_order()
+  claim result.source == @book() and result.lumps_nothing() and result.keeps_order()
   claim result.target.order == @book().order and result.target.growth == @book().growth
   claim every value: T { result.target.has(value) == (@count(value) > 0) }
 

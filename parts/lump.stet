@@ -1,0 +1,72 @@
+part of codebook
+
+type Lump<T: Key + Copy + Owned> { values: Set<T>, into: T }
+
+fn Lump.applied_to(self, value: T) -> T {
+  if @values.has(value) { @into } else { value }
+}
+
+// Makes a book in which the given values are all replaced by `into`, which may be new or already in
+// the book. It takes the place of the first value that ends up in it.
+//
+// An ordered book stays ordered if those values are neighbors. Otherwise the lump would be both
+// above and below some value, so the new book is unordered.
+pub fn Book.lump(self, values: [T], into: T) -> Recoding<T> fails UnknownValue<T> {
+  claim succeeds == values.all(value => @has(value))
+  claim if succeeds { result.source == self and result.is_regrouping() }
+  claim if succeeds {
+    every value in @values() {
+      result.becomes(value) == if values.has(value) { into } else { value }
+    }
+  }
+
+  if values.first_where(value => not @has(value)) is some(value) { fail UnknownValue<T> { value } }
+  @lumped(Lump { values: Set.of(values), into })
+}
+
+// Lumps the values that fewer than `min_count` rows use, as Book.lump does. That includes the
+// unused ones, unless they're trimmed first.
+pub fn Tally.lump_rare(self, min_count: Int, into: T) -> Recoding<T> {
+  claim result.source == @book() and result.is_regrouping()
+  claim every value in @book().values() {
+    result.becomes(value) == if @count(value) < min_count { into } else { value }
+  }
+
+  rare = @owner.values().filter(value => @count(value) < min_count)
+  @owner.lumped(Lump { values: Set.of(rare), into })
+}
+
+fn Book.lumped(self, lump: Lump<T>) -> Recoding<T> {
+  claim result.source == self and result.is_regrouping()
+  claim every value: T { result.becomes(value) == lump.applied_to(value) }
+
+  var target = Book<T>.empty(:unordered, @growth), numbers = List<Int>()
+  for at, value in @values() {
+    invariant target.order == :unordered and target.growth == @growth and numbers.size == at
+    invariant every done, number in numbers {
+      target.number_of(lump.applied_to(@values()[done])) == number
+    }
+
+    invariant every new in target.values() {
+      any done in 0..at { lump.applied_to(@values()[done]) == new }
+    }
+
+    new = lump.applied_to(value)
+    numbers.push(target.number_of(new) else target.size())
+    target.include(new)
+  }
+
+  if numbers.is_sorted() { target.order = @order }
+  Recoding { source: self, target, table: numbers.map(number => some(number)), lump }
+}
+
+// Whether the target has just the values that the source's become, is open if the source is, and
+// keeps the source's order exactly when the new codes agree with it.
+pub spec fn Recoding.is_regrouping(self) -> Bool {
+  (every value in @source.values() { @target.has(@becomes(value)) })
+    and (every new in @target.values() {
+      any value in @source.values() { @becomes(value) == new }
+    })
+    and @target.growth == @source.growth
+    and (@target.order == :ordered) == (@source.order == :ordered and @keeps_order())
+}
