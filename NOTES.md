@@ -1,7 +1,7 @@
 # Notes
 
 ## Open questions about the spec
-- **Where does a value go when ordered books don't say?** `low < high` and `low < medium` leave `high` and `medium` open. The spec allows only success or a conflict, so the union succeeds, and the earlier book's value comes first. That choice then counts as part of the new book's order, so many books should be united in one call, and not two at a time.
+- **Where does a value go when ordered books don't say?** `low < high` and `low < medium` leave `high` and `medium` open. The spec allows only success or a conflict, so the union succeeds. Values are taken as they first appear, each preceded by whatever has to rank below it, which here gives `low < high < medium`. That choice then counts as part of the new book's order, so many books should be united in one call, and not two at a time.
 - **Where does a new value go in a book that's both open and ordered?** At the top, so that no code changes. To put it elsewhere, unite the book with one that shows its place.
 - **What happens to the order when the lumped values aren't neighbors?** No place for the lump would be true, so the new book is unordered.
 - **Can an ordered book be united with an unordered one?** No. It's refused, since the answer would either lose an order or invent one.

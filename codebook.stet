@@ -8,6 +8,6 @@ part parts/column
 part parts/column_pairs
 part parts/recoding
 part parts/tally
-part parts/lump
+part parts/lump, parts/union, parts/merge, proofs/merge
 
 import ./packed { Packed }

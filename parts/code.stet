@@ -35,7 +35,7 @@ pub fn Book.code_at(self, number: Int) -> Code<T>? {
   if 0 <= number < @size() { Code { owner: self, position: number } } else { none }
 }
 
-pub fn Code.book(self) -> read Book<T> { @owner }
+pub fn Code.book(self) -> Book<T> { @owner }
 
 pub fn Code.value(self) -> read T { @owner.values()[@position] }
 

@@ -57,7 +57,7 @@ pub fn Column.from_numbers(book: Book<T>, numbers: [Int?]) -> Column<T> fails Un
   Column { owner: book, rows }
 }
 
-pub fn Column.book(self) -> read Book<T> { @owner }
+pub fn Column.book(self) -> Book<T> { @owner }
 
 pub fn Column.size(self) -> Size { @rows.size() }
 

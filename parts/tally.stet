@@ -18,7 +18,7 @@ pub fn Column.tally(self) -> Tally<T> {
   tally
 }
 
-pub fn Tally.book(self) -> read Book<T> { @owner }
+pub fn Tally.book(self) -> Book<T> { @owner }
 
 // The number of rows that have this value.
 pub fn Tally.count(self, value: T) -> Int {

@@ -1,0 +1,128 @@
+// Merges the orders of several books. A value can be placed once it's the lowest unplaced value of
+// every book that has it.
+
+part of codebook
+
+// A book that has some value, and the value's number there.
+data Holder { book: Int, number: Int }
+
+// `placed[b]` is how many of book b's values are in `united`. They're always its lowest ones.
+type Merge<T: Key + Copy + Owned> { united: Book<T>, placed: List<Int> }
+
+fn merge_orders<T: Key + Copy + Owned>(books: [Book<T>], growth: Growth) -> Book<T>
+    fails OrderConflict<T> {
+  claim if succeeds {
+    result.has_just_values_of(books) and every book in books { result.respects(book) }
+  }
+
+  claim if succeeds { result.order == :ordered and result.growth == growth }
+  claim if fails conflict { conflict.is_real(books) }
+
+  holders = holders_by_value(books)
+  var merge = Merge { united: Book<T>.empty(:ordered, growth), placed: List.filled(books.size, 0) }
+  for at, book in books {
+    invariant merge.is_sound(books)
+      and merge.united.order == :ordered
+      and merge.united.growth == growth
+    invariant every done in 0..at { merge.placed[done] == books[done].size() }
+
+    while merge.placed[at] < book.size() {
+      invariant merge.is_sound(books)
+        and merge.united.order == :ordered
+        and merge.united.growth == growth
+      invariant every done in 0..at { merge.placed[done] == books[done].size() }
+
+      merge.work_up_to(book.values()[merge.placed[at]], books, holders)
+    }
+  }
+
+  merge.united
+}
+
+// Places `goal`, after whatever has to come below it.
+fn Merge.work_up_to(edit self, goal: T, books: [Book<T>], holders: Map<T, List<Holder>>)
+    fails OrderConflict<T> {
+  proved require @is_sound(books) and are_holders(holders, books)
+  proved require holders.has(goal) and not @united.has(goal)
+  claim if succeeds {
+    @is_sound(books) and @united.has(goal) and @extends(old self)
+  }
+
+  claim if fails conflict { conflict.is_real(books) }
+
+  // A stack of the values that are waiting, each for the one after it, and the last for `value`.
+  // It's a Map so that a value which ends up waiting for itself is found at once.
+  var waiting = Map<T, Ranking<T>>(), value = copy goal
+  loop {
+    invariant @is_sound(books) and @extends(old self)
+    invariant holders.has(value) and not @united.has(value) and not waiting.has(value)
+    invariant goal == if waiting.is_empty() { value } else { waiting.key_at(0) }
+    invariant every key, ranking in waiting {
+      holders.has(key)
+        and not @united.has(key)
+        and ranking.higher == key
+        and ranking.is_true_of(books)
+    }
+
+    invariant every at in 0..waiting.size {
+      waiting.value_at(at).lower
+        == if at + 1 < waiting.size { waiting.key_at(at + 1) } else { value }
+    }
+
+    if holders[value].first_where(holder => @placed[holder.book] < holder.number) is some(holder) {
+      lower = books[holder.book].values()[@placed[holder.book]]
+      waiting[value] = Ranking { book: holder.book, lower, higher: value }
+      if waiting.position(lower) is some(start) {
+        fail OrderConflict { rankings: waiting.values()[start..].reversed() }
+      }
+
+      value = lower
+    } else {
+      @place(value, books, holders[value])
+      if waiting.is_empty() { return }
+      value = waiting.key_at(waiting.size - 1)
+      waiting.swap_remove(value)
+    }
+  }
+}
+
+// Appends a value that waits for nothing. `_books` is only for the proof.
+fn Merge.place(edit self, value: T, _books: [Book<T>], holders: [Holder]) {
+  proved require @is_sound(_books)
+    and are_holders_of(holders, value, _books)
+    and not holders.is_empty()
+  proved require every holder in holders { @placed[holder.book] == holder.number }
+  claim @is_sound(_books) and @extends(old self)
+  claim every each: T {
+    @united.has(each) == ((old self).united.has(each) or each == value)
+  }
+
+  for at, holder in holders {
+    invariant @placed.size == _books.size
+    invariant every book in 0.._books.size {
+      @placed[book] == (old self).placed[book] + Int(holders[..at].any(done => done.book == book))
+    }
+
+    @placed[holder.book] = holder.number + 1
+  }
+
+  @united.include(value)
+}
+
+fn holders_by_value<T: Key + Copy + Owned>(books: [Book<T>]) -> Map<T, List<Holder>> {
+  claim are_holders(result, books)
+
+  var holders = Map<T, List<Holder>>()
+  for at, book in books {
+    invariant are_true_holders(holders, books) and lists_holders_of(holders, books, at)
+
+    for number, value in book.values() {
+      invariant are_true_holders(holders, books) and lists_holders_of(holders, books, at)
+      invariant every done in 0..number { lists_holder(holders, book.values()[done], at) }
+
+      holders.get_or_insert(value, []).push(Holder { book: at, number })
+    }
+  }
+
+  holders
+}

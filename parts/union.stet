@@ -1,0 +1,104 @@
+part of codebook
+
+// `recodings[i]` takes data from the i-th of the books that were united to `book`.
+pub data Union<T: Key + Copy + Owned> { book: Book<T>, recodings: List<Recoding<T>> }
+
+// Says that one of the books, given by its position, ranks `lower` below `higher`.
+pub data Ranking<T: Owned> { book: Int, lower: T, higher: T }
+
+// Rankings that can't all hold, since each one's higher value is the next one's lower, and the last
+// leads back to the first. Each is from a different book, so two books give one pair of values.
+pub data OrderConflict<T: Owned> { rankings: List<Ranking<T>> }
+
+pub data MixedOrder {}
+
+pub OrderConflict<T: Shown + Owned> is Shown {
+  fn text(self) -> Text {
+    rankings = @rankings.map(each => "book {each.book} has {each.lower} below {each.higher}")
+    "the code books' orders conflict: {rankings.join(", and ")}"
+  }
+}
+
+pub MixedOrder is Shown {
+  fn text(self) -> Text { "an ordered code book can't be united with an unordered one" }
+}
+
+// Makes a book with the values of all these books, which is open if any of them is. They have to be
+// all ordered or all unordered.
+//
+// Unordered values are listed as they first appear. Ordered ones are taken in that sequence too,
+// but each is preceded by whatever the books rank below it.
+pub fn Book.unite(books: [Book<T>]) -> Union<T> fails MixedOrder | OrderConflict<T> {
+  spec has_ordered = books.any(book => book.order == :ordered)
+  spec has_unordered = books.any(book => book.order == :unordered)
+
+  claim (fails MixedOrder) == (has_ordered and has_unordered)
+  claim if fails OrderConflict(conflict) { has_ordered and conflict.is_real(books) }
+  claim if succeeds { result.book.has_just_values_of(books) }
+  claim if succeeds { (result.book.order == :ordered) == has_ordered }
+  claim if succeeds {
+    (result.book.growth == :open) == books.any(book => book.growth == :open)
+  }
+
+  claim if succeeds and has_ordered {
+    every book in books { result.book.respects(book) }
+  }
+
+  claim if succeeds {
+    result.recodings.size == books.size and every at, recoding in result.recodings {
+      recoding.source == books[at] and recoding.target == result.book and recoding.lumps_nothing()
+    }
+  }
+
+  is_ordered = books.any(book => book.order == :ordered)
+  if is_ordered and books.any(book => book.order == :unordered) { fail MixedOrder {} }
+
+  growth: Growth = if books.any(book => book.growth == :open) { :open } else { :closed }
+  united = if is_ordered { merge_orders(books, growth) } else { collect_values(books, growth) }
+  Union { book: united, recodings: books.map(book => book.recoding_to(united)) }
+}
+
+fn collect_values<T: Key + Copy + Owned>(books: [Book<T>], growth: Growth) -> Book<T> {
+  claim result.has_just_values_of(books) and result.order == :unordered and result.growth == growth
+
+  var united = Book<T>.empty(:unordered, growth)
+  for at, book in books {
+    invariant united.has_just_values_of(books[..at])
+    invariant united.order == :unordered and united.growth == growth
+
+    for number, value in book.values() {
+      invariant united.order == :unordered and united.growth == growth
+      invariant every each: T {
+        united.has(each)
+          == (books[..at].any(done => done.has(each)) or book.values()[..number].has(each))
+      }
+
+      united.include(value)
+    }
+  }
+
+  united
+}
+
+pub spec fn Book.has_just_values_of(self, books: [Book<T>]) -> Bool {
+  every value: T { @has(value) == books.any(book => book.has(value)) }
+}
+
+// Whether this book lists all of the other's values in the same order.
+pub spec fn Book.respects(self, other: Book<T>) -> Bool {
+  every high in 0..other.size() {
+    every low in 0..high { @lists_before(other.values()[low], other.values()[high]) }
+  }
+}
+
+pub spec fn Ranking.is_true_of<T: Key + Copy + Owned>(self, books: [Book<T>]) -> Bool {
+  0 <= @book < books.size and books[@book].lists_before(@lower, @higher)
+}
+
+// Whether the books do rank these values so, and the rankings form a circle.
+pub spec fn OrderConflict.is_real<T: Key + Copy + Owned>(self, books: [Book<T>]) -> Bool {
+  @rankings.size > 0
+    and @rankings[@rankings.size - 1].higher == @rankings[0].lower
+    and (every at in 1..@rankings.size { @rankings[at - 1].higher == @rankings[at].lower })
+    and every ranking in @rankings { ranking.is_true_of(books) }
+}

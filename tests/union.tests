@@ -1,0 +1,68 @@
+import codebook { Book, Column, MixedOrder, Order, OrderConflict, Ranking }
+
+// A closed book with a value for each word.
+fn book(words: Str, order: Order = :ordered) -> Book<Text> {
+  Book<Text>.new(words.words().map(word => "{word}"), order, :closed)
+}
+
+fn united(scales: [Str]) -> Text {
+  Book.unite(scales.map(scale => book(scale))).book.values().join(" ")
+}
+
+test "two files that number their values differently can be joined" {
+  home = Column.encode(book("tea milk", :unordered), ["milk", none, "tea"])
+  work = Column.encode(book("coffee milk tea", :unordered), ["tea", "coffee"])
+  union = Book.unite([home.book(), work.book()])
+  expect union.book == book("tea milk coffee", :unordered)
+  expect union.recodings[0].table == [0, 1] and union.recodings[1].table == [2, 1, 0]
+
+  var all = union.recodings[0].apply(home)
+  all.append(union.recodings[1].apply(work))
+  expect all.values() == ["milk", none, "tea", "tea", "coffee"]
+}
+
+test "a union keeps each book's order" {
+  expect united(["low high", "none low medium high"]) == "none low medium high"
+  expect united(["c d", "b c", "a b"]) == "a b c d"
+  expect united(["", "a b", "a b"]) == "a b"
+}
+
+test "where no book says, the earlier one's value comes first" {
+  expect united(["low high", "low medium"]) == "low high medium"
+  expect united(["a z", "b z"]) == "a b z" and united(["b z", "a z"]) == "b a z"
+}
+
+test "a later book settles what the first two leave open" {
+  expect united(["low high", "low medium", "medium high"]) == "low medium high"
+}
+
+test "two books that disagree are reported by one pair of values" {
+  expect united(["none low fair good", "good great fair"]) fails OrderConflict {
+    rankings: [
+      Ranking { book: 0, lower: "fair", higher: "good" },
+      Ranking { book: 1, lower: "good", higher: "fair" },
+    ],
+  }
+}
+
+test "three books can conflict though no two of them do" {
+  message = united(["rock paper", "paper scissors", "scissors rock"]) catch e { "{e}" }
+  expect message
+    == "the code books' orders conflict: book 0 has rock below paper, and "
+      + "book 1 has paper below scissors, and book 2 has scissors below rock"
+}
+
+test "an ordered book isn't united with an unordered one" {
+  expect Book.unite([book("a"), book("a", :unordered)]) fails MixedOrder {}
+  expect Book.unite([book("a", :unordered), book("a")]) fails MixedOrder {}
+}
+
+test "a union is open if any of its books is" {
+  expect Book.unite([book("a"), Book<Text>.empty(:ordered, :open)]).book.growth == :open
+  expect Book.unite([book("a"), book("b")]).book.growth == :closed
+}
+
+test "the union of no books is empty" {
+  union = Book<Text>.unite([])
+  expect union.book == book("", :unordered) and union.recodings.is_empty()
+}
