@@ -27,6 +27,7 @@ fn merge_orders<T: Key + Copy + Owned>(books: [Book<T>], growth: Growth) -> Book
     invariant every done in 0..at { merge.placed[done] == books[done].size() }
 
     while merge.placed[at] < book.size() {
+      decreases book.size() - merge.placed[at]
       invariant merge.is_sound(books)
         and merge.united.order == :ordered
         and merge.united.growth == growth
@@ -54,6 +55,8 @@ fn Merge.work_up_to(edit self, goal: T, books: [Book<T>], holders: Map<T, List<H
   // It's a Map so that a value which ends up waiting for itself is found at once.
   var waiting = Map<T, Ranking<T>>(), value = copy goal
   loop {
+    // Each pass either places a value or makes one more wait.
+    decreases (holders.size - @united.size(), holders.size - waiting.size)
     invariant @is_sound(books) and @extends(old self)
     invariant holders.has(value) and not @united.has(value) and not waiting.has(value)
     invariant goal == if waiting.is_empty() { value } else { waiting.key_at(0) }
@@ -68,6 +71,9 @@ fn Merge.work_up_to(edit self, goal: T, books: [Book<T>], holders: Map<T, List<H
       waiting.value_at(at).lower
         == if at + 1 < waiting.size { waiting.key_at(at + 1) } else { value }
     }
+
+    proof pigeonhole(@united.values(), each => each, holders.keys())
+    proof pigeonhole(waiting.keys(), each => each, holders.keys())
 
     if holders[value].first_where(holder => @placed[holder.book] < holder.number) is some(holder) {
       lower = books[holder.book].values()[@placed[holder.book]]
@@ -92,7 +98,7 @@ fn Merge.place(edit self, value: T, _books: [Book<T>], holders: [Holder]) {
     and are_holders_of(holders, value, _books)
     and not holders.is_empty()
   proved require every holder in holders { @placed[holder.book] == holder.number }
-  claim @is_sound(_books) and @extends(old self)
+  claim @is_sound(_books) and @extends(old self) and @united.size() == (old self).united.size() + 1
   claim every each: T {
     @united.has(each) == ((old self).united.has(each) or each == value)
   }

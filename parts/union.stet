@@ -32,6 +32,7 @@ pub fn Book.unite(books: [Book<T>]) -> Union<T> fails MixedOrder | OrderConflict
   spec has_ordered = books.any(book => book.order == :ordered)
   spec has_unordered = books.any(book => book.order == :unordered)
 
+  claim terminates
   claim (fails MixedOrder) == (has_ordered and has_unordered)
   claim if fails OrderConflict(conflict) { has_ordered and conflict.is_real(books) }
   claim if succeeds { result.book.has_just_values_of(books) }
