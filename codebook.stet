@@ -2,12 +2,17 @@
 
 pub module
 
+must only panic explicitly
+
 part parts/book
 part parts/code
 part parts/column
 part parts/column_pairs
 part parts/recoding
 part parts/tally
-part parts/lump, parts/union, parts/merge, proofs/merge
+part parts/lump
+part parts/union
+part parts/merge
+part proofs/merge
 
 import ./packed { Packed }

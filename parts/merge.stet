@@ -75,7 +75,7 @@ fn Merge.work_up_to(edit self, goal: T, books: [Book<T>], holders: Map<T, List<H
     proof pigeonhole(@united.values(), each => each, holders.keys())
     proof pigeonhole(waiting.keys(), each => each, holders.keys())
 
-    if holders[value].first_where(holder => @placed[holder.book] < holder.number) is some(holder) {
+    if @first_holding_back(holders[value]) is some(holder) {
       lower = books[holder.book].values()[@placed[holder.book]]
       waiting[value] = Ranking { book: holder.book, lower, higher: value }
       if waiting.position(lower) is some(start) {
@@ -90,6 +90,17 @@ fn Merge.work_up_to(edit self, goal: T, books: [Book<T>], holders: Map<T, List<H
       waiting.swap_remove(value)
     }
   }
+}
+
+// Finds a book in which the value is still above an unplaced one.
+fn Merge.first_holding_back(self, holders: [Holder]) -> Holder? {
+  proved require every holder in holders { 0 <= holder.book < @placed.size }
+
+  for holder in holders {
+    if @placed[holder.book] < holder.number { return holder }
+  }
+
+  none
 }
 
 // Appends a value that waits for nothing. `_books` is only for the proof.

@@ -86,6 +86,8 @@ pub fn Recoding.apply_to_code(self, code: Code<T>) -> Code<T>
 }
 
 fn Recoding.new_number(self, number: Int) -> Int fails DroppedValue<T> {
+  proved require 0 <= number < @source.size()
+
   @table[number] else fail DroppedValue<T> { value: @source.values()[number] }
 }
 
