@@ -40,7 +40,11 @@ pub fn Code.book(self) -> Book<T> { @owner }
 pub fn Code.value(self) -> read T { @owner.values()[@position] }
 
 // The bare number, for storing. It means nothing without its book.
-pub fn Code.number(self) -> Int { @position }
+pub fn Code.number(self) -> Int {
+  claim @book().values()[result] == @value()
+
+  @position
+}
 
 pub fn Code.matches(self, other: Code<T>) -> Bool fails DifferentBooks {
   claim fails == (@book() != other.book())

@@ -87,7 +87,14 @@ pub fn Column.values(self) -> List<T?> {
 }
 
 // The bare numbers, for storing along with the book's values.
-pub fn Column.numbers(self) -> List<Int?> { List.filled_by(@size(), row => @rows.get(row)) }
+pub fn Column.numbers(self) -> List<Int?> {
+  claim result.size == @size()
+  claim every row, number in result {
+    if number is some(n) { @value(row) == @book().values()[n] } else { @value(row) is none }
+  }
+
+  List.filled_by(@size(), row => @rows.get(row))
+}
 
 // Adds a row. If the book is closed and lacks the value, nothing changes.
 pub fn Column.push(edit self, value: T?) fails UnknownValue<T> {

@@ -1,0 +1,61 @@
+// Laws about whole jobs, which take several calls. They're stated by the rows that a user would
+// read before and after, and not by tables. The package's users can't import this file.
+import ./codebook { Book, Column }
+
+// A column can always be trimmed. It loses no answer, and its book is left with no unused value.
+pub fn trimmed(column: Column<Text>) -> Column<Text> {
+  claim succeeds and result.values() == column.values()
+  claim succeeds and every value in result.book().values() { column.rows_with(value) > 0 }
+
+  column.tally().trim().apply(column)
+}
+
+// A column can always be lumped, and only its rare answers change.
+pub fn lumped(column: Column<Text>, min_count: Int, into: Text) -> Column<Text> {
+  claim succeeds and result.size() == column.size()
+  claim succeeds and every row in 0..column.size() {
+    if column.value(row) is some(value) and column.rows_with(value) < min_count {
+      result.value(row) == into
+    } else {
+      result.value(row) == column.value(row)
+    }
+  }
+
+  // An answer that ranked below another never comes to rank above it.
+  claim if succeeds and result.book().order == :ordered { not reverses_any(column, result) }
+
+  column.tally().lump_rare(min_count, into).apply(column)
+}
+
+// Once two columns' books are united, the columns can always be joined, and no answer changes.
+pub fn joined(first: Column<Text>, second: Column<Text>) -> Column<Text>? {
+  claim succeeds
+  claim if succeeds and result is some(both) { both.values() == first.values() + second.values() }
+  claim if first.book().order == :unordered and second.book().order == :unordered {
+    succeeds and result is not none
+  }
+
+  union = Book.unite([first.book(), second.book()]) catch _ { return none }
+  var both = union.recodings[0].apply(first)
+  both.append(union.recodings[1].apply(second))
+  both
+}
+
+// Two books only count as the same if each number means the same value in both.
+pub proof fn same_books(a: Book<Text>, b: Book<Text>) {
+  claim (a == b) == (a.values() == b.values() and a.order == b.order and a.growth == b.growth)
+}
+
+pub spec fn reverses_any(before: Column<Text>, after: Column<Text>) -> Bool {
+  any i in 0..before.size() {
+    any j in 0..before.size() { ranks_below(before, i, j) and ranks_below(after, j, i) }
+  }
+}
+
+pub spec fn ranks_below(column: Column<Text>, i: Int, j: Int) -> Bool {
+  0 <= i < column.size()
+    and 0 <= j < column.size()
+    and column.value(i) is some(a)
+    and column.value(j) is some(b)
+    and column.book().lists_before(a, b)
+}
