@@ -1,0 +1,110 @@
+// Checks the package against plain lists, in worlds small enough to try in full or nearly so.
+import codebook { Book, Column, OrderConflict }
+
+type Answer = a | b | c | d | e
+
+// Every list of distinct numbers below `count`.
+fn scales(count: Int) -> List<List<Int>> {
+  var found: List<List<Int>> = [[]], at = 0
+  while at < found.size {
+    for value in 0..count {
+      if not found[at].has(value) { found.push(found[at] + [value]) }
+    }
+
+    at += 1
+  }
+
+  found
+}
+
+fn keeps(whole: [Int], part: [Int]) -> Bool { whole.filter(value => part.has(value)) == part }
+
+// The union has to succeed exactly when a search of every possible order finds one that suits.
+fn check_union(lists: [List<Int>], candidates: [List<Int>]) {
+  is_possible = candidates.any(whole => lists.all(list => keeps(whole, list)))
+  books = lists.map(list => Book<Int>.new(list, :ordered, :closed))
+  union = Book.unite(books) catch OrderConflict(conflict) {
+    rankings = conflict.rankings
+    expect not is_possible
+    expect Set.of(rankings.map(ranking => ranking.book)).size == rankings.size
+    for at, ranking in rankings {
+      expect keeps(lists[ranking.book], [ranking.lower, ranking.higher])
+      expect ranking.higher == rankings[(at + 1) % rankings.size].lower
+    }
+
+    return
+  }
+
+  values = union.book.values()
+  expect Set.of(values) == Set.of(lists.flat_map(list => copy list))
+  for at, list in lists {
+    expect keeps(values, list)
+    expect union.recodings[at].table == list.map(value => values.find(value))
+  }
+}
+
+test "every two scales of up to four values unite if they can" {
+  all = scales(4)
+  for first in all {
+    for second in all { check_union([first, second], all) }
+  }
+}
+
+test "every three scales of up to three values unite if they can" {
+  all = scales(3)
+  for first in all {
+    for second in all {
+      for third in all { check_union([first, second, third], all) }
+    }
+  }
+}
+
+test "lumping keeps the order exactly when the merged values are neighbors" {
+  book = Book<Int>.new([0, 1, 2, 3], :ordered, :closed)
+  for lumped in scales(4) {
+    for into in 0..=4 {
+      merged = book.values().filter(value => lumped.has(value) or value == into).sorted()
+      are_neighbors = lumped.is_empty() or merged[merged.size - 1] - merged[0] == merged.size - 1
+      expect (book.lump(lumped, into).target.order == :ordered) == are_neighbors
+    }
+  }
+}
+
+type Step = push(Answer?) | join(List<Answer?>) | trim | lump_rare(u8, Answer) | reverse_book
+
+test "a column holds what a plain list does, whatever is done to its book" (steps: List<Step>) {
+  var column = Column.new(Book<Answer>.empty(:unordered, :open)), model = List<Answer?>()
+  for step in steps {
+    match step {
+      :push(answer) => {
+        column.push(answer)
+        model.push(answer)
+      }
+      :join(answers) => {
+        other = Column.encode(Book<Answer>.empty(:unordered, :open), answers)
+        union = Book.unite([other.book(), column.book()])
+        column = union.recodings[1].apply(column)
+        column.append(union.recodings[0].apply(other))
+        model.extend(answers)
+      }
+      :trim => {
+        column = column.tally().trim().apply(column)
+        expect Set.of(column.book().values()) == Set.of(model.filter_map(answer => answer))
+      }
+      :lump_rare(pick, into) => {
+        min_count = Int(pick) % 5
+        column = column.tally().lump_rare(min_count, into).apply(column)
+        model = model.map(answer => {
+          is_rare = answer is not none and model.count(each => each == answer) < min_count
+          if is_rare { some(into) } else { answer }
+        })
+      }
+      :reverse_book => {
+        reversed = Book<Answer>.new(column.book().values().reversed(), :unordered, :open)
+        column = column.book().recoding_to(reversed).apply(column)
+      }
+    }
+
+    expect column.values() == model
+  }
+}
