@@ -18,12 +18,18 @@ pub type Book<T: Key + Copy + Owned> {
   claim every number, value in @listed { @numbers.get(value) == number }
   claim every value, number in @numbers { 0 <= number < @listed.size and @listed[number] == value }
 
-// The map is left out since it follows from the list, and two shared lists compare in constant
-// time.
+// What makes two books the same. The map is left out, since it follows from the list.
+//
+// `==` on a bare Frozen list reads all of it, but on a record it sees at once that the list is
+// shared. That keeps comparing two codes cheap, however large their book is.
+data Identity<T: Owned> { order: Order, growth: Growth, listed: Frozen<List<T>> }
+
+fn Book.identity(self) -> Identity<T> {
+  Identity { order: @order, growth: @growth, listed: @listed }
+}
+
 Book<T> is Equal {
-  fn equals(self, other: Self) -> Bool {
-    @order == other.order and @growth == other.growth and @listed == other.listed
-  }
+  fn equals(self, other: Self) -> Bool { @identity() == other.identity() }
 }
 
 pub data RepeatedValue<T: Owned> { value: T }

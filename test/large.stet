@@ -1,0 +1,76 @@
+// Runs each operation on large inputs, checks its answer and prints how long it took.
+import codebook { Book, Column }
+
+data WrongAnswer { step: Text }
+
+type Stopwatch { since: MonotonicTime }
+
+fn Stopwatch.lap(edit self, step: Str, is_right: Bool) {
+  if not is_right { fail WrongAnswer { step } }
+  Console.print("{step}: {Clock.monotonic() - @since}")
+  @since = Clock.monotonic()
+}
+
+fn many_rows(edit watch: Stopwatch) {
+  rows = 10_000_000
+  scale = Book<Text>.new(["low", "medium", "high", "unused"], :ordered, :closed)
+  var column = Column.new(scale)
+  for row in 0..rows {
+    column.push(if row % 4 == 3 { none } else { scale.values()[row % 4] })
+  }
+
+  watch.lap("encode ten million rows", column.size() == rows)
+
+  trimmed = column.tally().trim().apply(column)
+  watch.lap("trim them", trimmed.book().size() == 3 and trimmed.tally().count("high") == rows / 4)
+  watch.lap("compare them", trimmed.compare(trimmed).count(each => each is none) == rows / 4)
+}
+
+fn many_values(edit watch: Stopwatch) {
+  count = 1_000_000
+  var column = Column.new(Book<Text>.empty(:ordered, :open))
+  for row in 0..count { column.push("value {row}") }
+  watch.lap("grow a book to a million values", column.book().size() == count)
+
+  top = column.code(count - 1) else panic("the row has a value")
+  var below = 0
+  for row in 0..count {
+    if column.code(row) is some(code) and code.compare(top) == :lower { below += 1 }
+  }
+
+  watch.lap("compare its codes one by one", below == count - 1)
+
+  values = column.book().values().flat_map(value => ["below {value}", value].list())
+  union = Book.unite([column.book(), Book<Text>.new(values, :ordered, :closed)])
+  recoded = union.recodings[0].apply(column)
+  watch.lap("unite it", union.book.values() == values and recoded.values() == column.values())
+
+  lumped = column.tally().lump_rare(2, "other").apply(column)
+  watch.lap("lump it", lumped.tally().count("other") == count)
+}
+
+// Each book's values have to wait for those of all the books after it.
+fn many_books(edit watch: Stopwatch) {
+  count = 100_000
+  var books =
+    List.filled_by(count, at => Book<Int>.new([count - at - 1, count - at], :ordered, :closed))
+  watch.lap(
+    "unite a chain of 100,000 books",
+    Book.unite(books).book.values() == List.filled_by(count + 1, at => at),
+  )
+
+  books = List.filled_by(count, at => Book<Int>.new([at, count], :ordered, :closed))
+  watch.lap(
+    "unite 100,000 books that share their top value",
+    Book.unite(books).book.values() == List.filled_by(count + 1, at => at),
+  )
+}
+
+fn main() {
+  var watch = Stopwatch { since: Clock.monotonic() }
+  many_rows(edit watch)
+  many_values(edit watch)
+
+  // One function can't pass on the failures of both a Book<Text> and a Book<Int>.
+  many_books(edit watch) catch e { fail WrongAnswer { step: "{e}" } }
+}
