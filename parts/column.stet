@@ -42,11 +42,6 @@ pub fn Column.from_numbers(book: Book<T>, numbers: [Int?]) -> Column<T> fails Un
 
   var rows = Packed.new()
   for row, stored in numbers {
-    invariant rows.size() == row and every done in 0..row { rows.get(done) == numbers[done] }
-    invariant every number in numbers[..row] {
-      if number is some(n) { 0 <= n < book.size() }
-    }
-
     if stored is some(number) and not 0 <= number < book.size() {
       fail UnknownNumber { row, number }
     }

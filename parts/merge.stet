@@ -28,10 +28,6 @@ fn merge_orders<T: Key + Copy + Owned>(books: [Book<T>], growth: Growth) -> Book
 
     while merge.placed[at] < book.size() {
       decreases book.size() - merge.placed[at]
-      invariant merge.is_sound(books)
-        and merge.united.order == :ordered
-        and merge.united.growth == growth
-      invariant every done in 0..at { merge.placed[done] == books[done].size() }
 
       merge.work_up_to(book.values()[merge.placed[at]], books, holders)
     }

@@ -35,7 +35,6 @@ pub fn Tally.add(edit self, column: Column<T>) fails DifferentBooks {
 
   @owner.check_same(column.owner)
   for row in 0..column.size() {
-    invariant @counts.size == @owner.size()
     invariant every number, value in @owner.values() {
       @counts[number]
         == (old self).counts[number] + range_list(0, row).count(done => column.value(done) == value)

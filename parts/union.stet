@@ -64,11 +64,7 @@ fn collect_values<T: Key + Copy + Owned>(books: [Book<T>], growth: Growth) -> Bo
 
   var united = Book<T>.empty(:unordered, growth)
   for at, book in books {
-    invariant united.has_just_values_of(books[..at])
-    invariant united.order == :unordered and united.growth == growth
-
     for number, value in book.values() {
-      invariant united.order == :unordered and united.growth == growth
       invariant every each: T {
         united.has(each)
           == (books[..at].any(done => done.has(each)) or book.values()[..number].has(each))
