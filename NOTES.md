@@ -14,3 +14,13 @@
 4. A union keeps every value and every book's order. If that can't be done, I'm told of values that the books really do order incompatibly.
 5. Codes from different books are never compared or mixed without recoding.
 6. Trimming drops just the values that nobody used, and lumping merges just the rare ones. Neither turns an order around.
+
+## Other rules
+- A union is open if any of its books is. Trimming and lumping leave a book as open or closed as it was, and a lump may be a new value even in a closed book.
+- An unordered union lists values as they first appear. The union of no books is empty, unordered and closed.
+- A conflict reports one circle of rankings, with at most one from each book, even if there are others.
+- A lump takes the place of the first value that ends up in it. If the book already has the lump's value, its rows count toward the lump. If nothing is rare, no lump is added.
+- An unused value counts as rare, unless it's trimmed first.
+- Recoding never adds a value to its target, even an open one. A row whose value has no new code is refused.
+- Comparing a missing row gives no answer, even against another missing row.
+- An open, ordered book forgets where a trimmed or lumped value stood. If that value is added again, it ranks highest, like any new one.
