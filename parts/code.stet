@@ -1,7 +1,7 @@
 part of codebook
 
 // One value's code, which remembers its book. The fields are private so that a user's `==` and `<`
-// don't compile, which leaves only the comparisons that check the books.
+// don't compile, which leaves only the comparisons that check the books. test/misuse.sh tries them.
 pub type Code<T: Key + Copy + Owned> { owner: Book<T>, position: Int }
   claim 0 <= @position < @owner.size()
 
