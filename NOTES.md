@@ -17,6 +17,7 @@
 
 ## Other rules
 - A union is open if any of its books is. Trimming and lumping leave a book as open or closed as it was, and a lump may be a new value even in a closed book.
+- Where several ordered books put values below the same one, those of the earliest of them go first. So `z`, `b`, `a < z` and `b < z` unite as `a < b < z`.
 - An unordered union lists values as they first appear. The union of no books is empty, unordered and closed.
 - A conflict reports one circle of rankings, with at most one from each book, even if there are others.
 - A lump takes the place of the first value that ends up in it. If the book already has the lump's value, its rows count toward the lump. If nothing is rare, no lump is added.

@@ -1,5 +1,6 @@
 // Checks the package against plain lists, in worlds small enough to try in full or nearly so.
-import codebook { Book, Column, OrderConflict }
+import codebook { Book, Column, Order, OrderConflict }
+import ./plain
 
 type Answer = a | b | c | d | e
 
@@ -25,7 +26,7 @@ fn check_union(lists: [List<Int>], candidates: [List<Int>]) {
   books = lists.map(list => Book<Int>.new(list, :ordered, :closed))
   union = Book.unite(books) catch OrderConflict(conflict) {
     rankings = conflict.rankings
-    expect not is_possible
+    expect not is_possible and plain.ordered_union(lists) is none
     expect Set.of(rankings.map(ranking => ranking.book)).size == rankings.size
     for at, ranking in rankings {
       expect keeps(lists[ranking.book], [ranking.lower, ranking.higher])
@@ -37,6 +38,7 @@ fn check_union(lists: [List<Int>], candidates: [List<Int>]) {
 
   values = union.book.values()
   expect Set.of(values) == Set.of(lists.flat_map(list => copy list))
+  expect plain.ordered_union(lists) == copy values
   for at, list in lists {
     expect keeps(values, list)
     expect union.recodings[at].table == list.map(value => values.find(value))
@@ -55,6 +57,61 @@ test "every three scales of up to three values unite if they can" {
   for first in all {
     for second in all {
       for third in all { check_union([first, second, third], all) }
+    }
+  }
+}
+
+type Rank = Int where 0 <= it < 12
+
+// Drawn scales would nearly always conflict, so these all rise.
+test "many scales that agree are united as the plain version does it" (drawn: List<List<Rank>>) {
+  lists =
+    drawn.map(ranks => plain.without_repeats(ranks.first_items(3).map(rank => Int(rank))).sorted())
+  union = Book.unite(lists.map(list => Book<Int>.new(list, :ordered, :closed)))
+  expect plain.ordered_union(lists) == copy union.book.values()
+}
+
+// It takes four to show that the values below another go book by book, and not as they appeared.
+test "every four scales of up to two of three values unite if they can" {
+  all = scales(3)
+  short = all.filter(list => list.size <= 2)
+  for first in short {
+    for second in short {
+      for third in short {
+        for fourth in short { check_union([first, second, third, fourth], all) }
+      }
+    }
+  }
+}
+
+test "every three unordered books of up to three values unite as their values first appear" {
+  all = scales(3)
+  for first in all {
+    for second in all {
+      for third in all {
+        lists = [first, second, third]
+        union = Book.unite(lists.map(list => Book<Int>.new(list, :unordered, :closed)))
+        expect union.book.values() == plain.unordered_union(lists)
+      }
+    }
+  }
+}
+
+test "a lump takes the place of the first value that ends up in it" {
+  order = each(Order.all)
+  all = scales(4)
+  for values in all {
+    book = Book<Int>.new(values, order, :closed)
+    for lumped in all.filter(list => list.all(value => values.has(value))) {
+      for into in 0..=4 {
+        renamed = values.map(value => if lumped.has(value) { into } else { value })
+        expected = plain.without_repeats(renamed)
+        lumping = book.lump(lumped, into)
+        expect lumping.target.values() == expected
+        expect lumping.table == renamed.map(value => expected.find(value))
+        expect (lumping.target.order == :ordered)
+          == (order == :ordered and plain.are_neighbors(values, lumped, into))
+      }
     }
   }
 }

@@ -32,6 +32,11 @@ test "where no book says, the earlier one's value comes first" {
   expect united(["a z", "b z"]) == "a b z" and united(["b z", "a z"]) == "b a z"
 }
 
+test "the values below another are taken book by book, even if one of them appeared earlier" {
+  expect united(["z", "a b z", "c z"]) == "a b c z"
+  expect united(["z", "b", "a z", "b z"]) == "a b z"
+}
+
 test "a later book settles what the first two leave open" {
   expect united(["low high", "low medium", "medium high"]) == "low medium high"
 }
