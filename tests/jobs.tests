@@ -1,0 +1,204 @@
+// Takes a column through a drawn series of operations, starting from each kind of book. After each
+// step, its book and its stored numbers have to be exactly those of a model made of plain lists.
+import codebook { Book, Column, Comparison, DifferentBooks, DroppedValue, Growth, MixedOrder }
+import codebook { NoOrder, Order, OrderConflict, Recoding, UnknownValue }
+import ./plain
+
+// With so few values, steps often name the same one.
+type Answer = a | b | c | d | e | f
+type MinCount = Int where 0 <= it <= 4
+
+// A drawn book. Most list their values rising, since otherwise few ordered unions would succeed.
+data Scale { has: [Bool; 6], layout: Layout, growth: Growth }
+
+type Layout = rising | falling | rotated
+
+// Another file to join. Its rows pick from its own scale.
+data File { scale: Scale, picks: [Answer?; 4], goes_first: Bool }
+
+type Step =
+  | push(Answer?)
+  | join(File)
+  | join_two(File, File)
+  | join_other_kind(Scale)
+  | trim
+  | lump_rare(MinCount, Answer)
+  | lump(Answer, Answer, Answer)
+  | move_to(Scale)
+  | restore_order
+
+fn Scale.values(self) -> List<Int> {
+  sequence = match @layout {
+    :rising => [0, 1, 2, 3, 4, 5]
+    :falling => [5, 4, 3, 2, 1, 0]
+    :rotated => [5, 0, 1, 2, 3, 4]
+  }
+
+  sequence.filter(value => @has[value])
+}
+
+// A column and its book.
+data Model { values: List<Int>, order: Order, growth: Growth, rows: List<Int?> }
+
+fn File.model(self, order: Order) -> Model {
+  values = @scale.values()
+  rows = @picks.map(pick => copy values.get(Int(try pick) % max(values.size, 1)))
+  Model { values, order, growth: @scale.growth, rows }
+}
+
+fn Model.book(self) -> Book<Int> { Book<Int>.new(@values, @order, @growth) }
+
+fn Model.column(self) -> Column<Int> { Column.encode(@book(), @rows) }
+
+fn Model.numbers(self) -> List<Int?> { @rows.map(row => some(Int(try @values.find(try row)))) }
+
+fn Model.count(self, value: Int) -> Int { @rows.count(row => row == value) }
+
+fn Model.lump(edit self, lumped: [Int], into: Int) {
+  if not plain.are_neighbors(@values, lumped, into) { @order = :unordered }
+  @values = plain.without_repeats(@values.map(value => renamed(value, lumped, into)))
+  @rows = @rows.map(row => some(renamed(try row, lumped, into)))
+}
+
+fn renamed(value: Int, lumped: [Int], into: Int) -> Int {
+  if lumped.has(value) { into } else { value }
+}
+
+// Each method takes one step in both the column and the model. A step that's refused changes
+// neither.
+data Job { column: Column<Int>, model: Model }
+
+fn Job.push(edit self, row: Int?) {
+  if row is some(value) and not @model.values.has(value) {
+    if @model.growth == :closed {
+      expect @column.push(value) fails UnknownValue { value }
+      return
+    }
+
+    @model.values.push(value)
+  }
+
+  @column.push(row)
+  @model.rows.push(row)
+}
+
+fn Job.join(edit self, files: [File]) {
+  before = files.filter(file => file.goes_first).map(file => file.model(@model.order))
+  after = files.filter(file => not file.goes_first).map(file => file.model(@model.order))
+  models = before + [@model] + after
+  columns = before.map(model => model.column()) + [@column] + after.map(model => model.column())
+  books = columns.map(column => column.book())
+
+  lists = models.map(model => model.values)
+  values = match @model.order {
+    :unordered => plain.unordered_union(lists)
+    :ordered => plain.ordered_union(lists) else {
+      expect Book.unite(books) fails OrderConflict { .. }
+      return
+    }
+  }
+
+  union = Book.unite(books)
+  @column = Column.new(union.book)
+  for at, column in columns { @column.append(union.recodings[at].apply(column)) }
+
+  @model.values = values
+  @model.rows = models.flat_map(model => copy model.rows)
+  if models.any(model => model.growth == :open) { @model.growth = :open }
+}
+
+fn Job.join_other_kind(self, scale: Scale) {
+  order: Order = if @model.order == :ordered { :unordered } else { :ordered }
+  other = Book<Int>.new(scale.values(), order, scale.growth)
+  expect Book.unite([@column.book(), other]) fails MixedOrder {}
+}
+
+fn Job.trim(edit self) {
+  @recode(@column.tally().trim())
+  @model.values = @model.values.filter(value => @model.count(value) > 0)
+}
+
+fn Job.lump_rare(edit self, min_count: Int, into: Int) {
+  @recode(@column.tally().lump_rare(min_count, into))
+  @model.lump(@model.values.filter(value => @model.count(value) < min_count), into)
+}
+
+fn Job.lump(edit self, lumped: [Int], into: Int) {
+  if lumped.first_where(value => not @model.values.has(value)) is some(value) {
+    expect @column.book().lump(lumped, into) fails UnknownValue { value }
+    return
+  }
+
+  @recode(@column.book().lump(lumped, into))
+  @model.lump(lumped, into)
+}
+
+fn Job.move_to(edit self, take target: Model) {
+  recoding = @column.book().recoding_to(target.book())
+  used = @model.rows.filter_map(row => row)
+  if used.first_where(value => not target.values.has(value)) is some(value) {
+    expect recoding.apply(@column) fails DroppedValue { value }
+    return
+  }
+
+  @recode(recoding)
+  @model = target
+}
+
+// If the book has changed at all, the old column can't be used with the new one.
+fn Job.recode(edit self, recoding: Recoding<Int>) {
+  recoded = recoding.apply(@column)
+  book = recoded.book()
+  if book.values() != @model.values or book.order != @model.order or book.growth != @model.growth {
+    expect recoded.matches(@column) fails DifferentBooks {}
+    expect recoded.compare(@column) fails DifferentBooks {}
+    expect @column.append(recoded) fails DifferentBooks {}
+    expect recoding.apply(recoded) fails DifferentBooks {}
+  }
+
+  @column = recoded
+}
+
+fn Job.check(self) {
+  book = @column.book()
+  expect book.values() == @model.values
+  expect book.order == @model.order and book.growth == @model.growth
+  expect @column.values() == @model.rows and @column.numbers() == @model.numbers()
+
+  // The rows are ranked against the same ones upside down, as if those were loaded from a file.
+  numbers = @model.numbers()
+  loaded = Column.from_numbers(@model.book(), numbers.reversed())
+  if @model.order == :ordered {
+    expect @column.compare(loaded)
+      == List.filled_by(numbers.size, row => ranking(numbers[row], numbers[numbers.size - 1 - row]))
+  } else {
+    expect @column.compare(loaded) fails NoOrder {}
+  }
+}
+
+fn ranking(left: Int?, right: Int?) -> Comparison? {
+  gap = (try left) - (try right)
+  if gap > 0 { :higher } else if gap < 0 { :lower } else { :same }
+}
+
+test "a column and its book agree with the model through any job" (start: File, steps: List<Step>) {
+  order = each(Order.all)
+  model = Model { ..start.model(order), growth: each(Growth.all) }
+  var job = Job { column: model.column(), model }
+  for step in steps {
+    match step {
+      :push(answer) => job.push(answer.map(each => Int(each)))
+      :join(file) => job.join([file])
+      :join_two(first, second) => job.join([first, second])
+      :join_other_kind(scale) => job.join_other_kind(scale)
+      :trim => job.trim()
+      :lump_rare(min_count, into) => job.lump_rare(min_count, Int(into))
+      :lump(first, second, into) => job.lump([Int(first), Int(second)], Int(into))
+      :move_to(scale) =>
+        job.move_to(Model { ..job.model, values: scale.values(), growth: scale.growth })
+      :restore_order => job.move_to(Model { ..job.model, order })
+    }
+
+    job.check()
+  }
+}
