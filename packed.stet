@@ -8,6 +8,12 @@ pub type Number = Int where 0 <= it < 0xffff_ffff
 type Cells = narrow(List<u8>) | medium(List<u16>) | wide(List<u32>)
 
 pub type Packed { cells: Cells }
+  // It's never wider than its numbers need.
+  claim match @cells {
+    :narrow(_) => true
+    :medium(cells) => cells.any(cell => cell > 0xff)
+    :wide(cells) => cells.any(cell => cell > 0xffff)
+  }
 
 pub fn Packed.new() -> Packed {
   claim result.size() == 0
@@ -47,5 +53,13 @@ pub fn Packed.push(edit self, number: Number?) {
     :narrow(cells) => cells.push(u8(cell))
     :medium(cells) => cells.push(u16(cell))
     :wide(cells) => cells.push(u32(cell))
+  }
+}
+
+pub spec fn Packed.row_size(self) -> Int {
+  match @cells {
+    :narrow(_) => 1
+    :medium(_) => 2
+    :wide(_) => 4
   }
 }

@@ -46,6 +46,12 @@ pub proof fn same_books(a: Book<Text>, b: Book<Text>) {
   claim (a == b) == (a.values() == b.values() and a.order == b.order and a.growth == b.growth)
 }
 
+// However a column was made, its rows are no wider than its book needs.
+pub proof fn rows_are_small(column: Column<Text>) {
+  claim if column.book().size() <= 255 { column.row_size() == 1 }
+  claim if column.book().size() <= 65_535 { column.row_size() <= 2 }
+}
+
 pub spec fn reverses_any(before: Column<Text>, after: Column<Text>) -> Bool {
   any i in 0..before.size() {
     any j in 0..before.size() { ranks_below(before, i, j) and ranks_below(after, j, i) }

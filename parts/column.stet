@@ -115,6 +115,9 @@ pub spec fn Column.holds(self, values: [T?]) -> Bool {
   @size() == values.size and every row, value in values { @value(row) == value }
 }
 
+// The bytes that each row is stored in.
+pub spec fn Column.row_size(self) -> Int { @rows.row_size() }
+
 pub spec fn Book.accepts(self, value: T?) -> Bool {
   if value is some(present) { @growth == :open or @values().has(present) } else { true }
 }
