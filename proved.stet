@@ -1,6 +1,6 @@
 // Laws about whole jobs, which take several calls. They're stated by the rows that a user would
 // read before and after, and not by tables. The package's users can't import this file.
-import ./codebook { Book, Column }
+import ./codebook { Book, Column, Recoding }
 
 // A column can always be trimmed. It loses no answer, and its book is left with no unused value.
 pub fn trimmed(column: Column<Text>) -> Column<Text> {
@@ -25,6 +25,15 @@ pub fn lumped(column: Column<Text>, min_count: Int, into: Text) -> Column<Text> 
   claim if succeeds and result.book().order == :ordered { not reverses_any(column, result) }
 
   column.tally().lump_rare(min_count, into).apply(column)
+}
+
+// Lumping only costs a book its order if some other value lies between two that are merged.
+// `lump` and `lump_rare` both claim what the first line requires.
+pub proof fn neighbors_keep_order(lumping: Recoding<Text>) {
+  require lumping.is_regrouping() and lumping.numbers_in_turn()
+  require lumping.source.order == :ordered
+
+  claim (lumping.target.order == :ordered) == merges_only_neighbors(lumping)
 }
 
 // Once two columns' books are united, the columns can always be joined, and no answer changes.
@@ -64,4 +73,17 @@ pub spec fn ranks_below(column: Column<Text>, i: Int, j: Int) -> Bool {
     and column.value(i) is some(a)
     and column.value(j) is some(b)
     and column.book().lists_before(a, b)
+}
+
+pub spec fn merges_only_neighbors(lumping: Recoding<Text>) -> Bool {
+  values = lumping.source.values()
+  every high in 0..values.size {
+    every middle in 0..high {
+      every low in 0..middle {
+        if lumping.becomes(values[low]) == lumping.becomes(values[high]) {
+          lumping.becomes(values[middle]) == lumping.becomes(values[high])
+        }
+      }
+    }
+  }
 }

@@ -14,6 +14,7 @@ fn Lump.applied_to(self, value: T) -> T {
 pub fn Book.lump(self, values: [T], into: T) -> Recoding<T> fails UnknownValue<T> {
   claim succeeds == values.all(value => @has(value))
   claim if succeeds { result.source == self and result.is_regrouping() }
+  claim if succeeds { result.numbers_in_turn() }
   claim if succeeds {
     every value in @values() {
       result.becomes(value) == if values.has(value) { into } else { value }
@@ -27,7 +28,7 @@ pub fn Book.lump(self, values: [T], into: T) -> Recoding<T> fails UnknownValue<T
 // Lumps the values that fewer than `min_count` rows use, as Book.lump does. That includes the
 // unused ones, unless they're trimmed first.
 pub fn Tally.lump_rare(self, min_count: Int, into: T) -> Recoding<T> {
-  claim result.source == @book() and result.is_regrouping()
+  claim result.source == @book() and result.is_regrouping() and result.numbers_in_turn()
   claim every value in @book().values() {
     result.becomes(value) == if @count(value) < min_count { into } else { value }
   }
@@ -37,7 +38,7 @@ pub fn Tally.lump_rare(self, min_count: Int, into: T) -> Recoding<T> {
 }
 
 fn Book.lumped(self, lump: Lump<T>) -> Recoding<T> {
-  claim result.source == self and result.is_regrouping()
+  claim result.source == self and result.is_regrouping() and result.numbers_in_turn()
   claim every value: T { result.becomes(value) == lump.applied_to(value) }
 
   var target = Book<T>.empty(:unordered, @growth), numbers = List<Int>()
@@ -49,6 +50,12 @@ fn Book.lumped(self, lump: Lump<T>) -> Recoding<T> {
 
     invariant every new in target.values() {
       any done in 0..at { lump.applied_to(@values()[done]) == new }
+    }
+
+    invariant every done, number in numbers {
+      every lower in 0..number {
+        any earlier in 0..done { numbers[earlier] == lower }
+      }
     }
 
     new = lump.applied_to(value)
@@ -69,4 +76,14 @@ pub spec fn Recoding.is_regrouping(self) -> Bool {
     })
     and @target.growth == @source.growth
     and (@target.order == :ordered) == (@source.order == :ordered and @keeps_order())
+}
+
+// Whether the table uses each new number only after all the lower ones. That puts a lump in the
+// place of the first value that ends up in it, and leaves the others in their sequence.
+pub spec fn Recoding.numbers_in_turn(self) -> Bool {
+  every number, entry in @table {
+    entry is some(new) and every lower in 0..new {
+      any earlier in 0..number { @table[earlier] == some(lower) }
+    }
+  }
 }
