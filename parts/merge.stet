@@ -16,6 +16,7 @@ fn merge_orders<T: Key + Copy + Owned>(books: [Book<T>], growth: Growth) -> Book
   }
 
   claim if succeeds { result.order == :ordered and result.growth == growth }
+  claim if succeeds { result.cuts_in_only_as_needed(books) }
   claim if fails conflict { conflict.is_real(books) }
 
   holders = holders_by_value(books)
@@ -25,11 +26,16 @@ fn merge_orders<T: Key + Copy + Owned>(books: [Book<T>], growth: Growth) -> Book
       and merge.united.order == :ordered
       and merge.united.growth == growth
     invariant every done in 0..at { merge.placed[done] == books[done].size() }
+    invariant merge.united.cuts_in_only_as_needed(books) and merge.united.ends_within(books, at)
 
     while merge.placed[at] < book.size() {
       decreases book.size() - merge.placed[at]
+      invariant merge.united.cuts_in_only_as_needed(books)
+        and merge.united.ends_within(books, at + 1)
 
+      spec before = merge
       merge.work_up_to(book.values()[merge.placed[at]], books, holders)
+      proof takes_its_turn(before, merge, books, at)
     }
   }
 
@@ -45,6 +51,7 @@ fn Merge.work_up_to(edit self, goal: T, books: [Book<T>], holders: Map<T, List<H
     @is_sound(books) and @united.has(goal) and @extends(old self)
   }
 
+  claim if succeeds { @united.adds_just_enough_for(goal, (old self).united, books) }
   claim if fails conflict { conflict.is_real(books) }
 
   // A stack of the values that are waiting, each for the one after it, and the last for `value`.
@@ -66,6 +73,16 @@ fn Merge.work_up_to(edit self, goal: T, books: [Book<T>], holders: Map<T, List<H
     invariant every at in 0..waiting.size {
       waiting.value_at(at).lower
         == if at + 1 < waiting.size { waiting.key_at(at + 1) } else { value }
+    }
+
+    invariant (old self).united.values().is_prefix_of(@united.values())
+    invariant every each: T {
+      if @united.has(each) and not (old self).united.has(each) {
+        any higher: T {
+          is_ranked_below(each, higher, books)
+            and (@united.has(higher) or waiting.has(higher) or higher == value)
+        }
+      }
     }
 
     proof pigeonhole(@united.values(), each => each, holders.keys())
@@ -106,6 +123,7 @@ fn Merge.place(edit self, value: T, _books: [Book<T>], holders: [Holder]) {
     and not holders.is_empty()
   proved require every holder in holders { @placed[holder.book] == holder.number }
   claim @is_sound(_books) and @extends(old self) and @united.size() == (old self).united.size() + 1
+  claim @united.values() == (old self).united.values() + [value]
   claim every each: T {
     @united.has(each) == ((old self).united.has(each) or each == value)
   }

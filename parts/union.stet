@@ -46,6 +46,17 @@ pub fn Book.unite(books: [Book<T>]) -> Union<T> fails MixedOrder | OrderConflict
   }
 
   claim if succeeds {
+    if has_ordered {
+      result.book.cuts_in_only_as_needed(books)
+    } else {
+      result.book.never_cuts_in(books)
+    }
+  }
+
+  // Numbers that were stored with the first of some unordered books still mean the same.
+  claim if succeeds and has_unordered { books[0].values().is_prefix_of(result.book.values()) }
+
+  claim if succeeds {
     result.recodings.size == books.size and every at, recoding in result.recodings {
       recoding.source == books[at] and recoding.target == result.book and recoding.lumps_nothing()
     }
@@ -61,10 +72,26 @@ pub fn Book.unite(books: [Book<T>]) -> Union<T> fails MixedOrder | OrderConflict
 
 fn collect_values<T: Key + Copy + Owned>(books: [Book<T>], growth: Growth) -> Book<T> {
   claim result.has_just_values_of(books) and result.order == :unordered and result.growth == growth
+  claim result.never_cuts_in(books)
+  claim if books.size > 0 { books[0].values().is_prefix_of(result.values()) }
 
   var united = Book<T>.empty(:unordered, growth)
   for at, book in books {
+    invariant united.never_cuts_in(books)
+    invariant if at == 0 {
+      united.size() == 0
+    } else {
+      books[0].values().is_prefix_of(united.values())
+    }
+
     for number, value in book.values() {
+      invariant united.never_cuts_in(books)
+      invariant if at == 0 {
+        united.values() == book.values()[..number]
+      } else {
+        books[0].values().is_prefix_of(united.values())
+      }
+
       invariant every each: T {
         united.has(each)
           == (books[..at].any(done => done.has(each)) or book.values()[..number].has(each))
@@ -86,6 +113,49 @@ pub spec fn Book.respects(self, other: Book<T>) -> Bool {
   every high in 0..other.size() {
     every low in 0..high { @lists_before(other.values()[low], other.values()[high]) }
   }
+}
+
+// Picture the books' values in a queue, one book after another. This says whether `value` is listed
+// after all that are ahead of one place in the queue, but before the value in that place.
+pub spec fn Book.cuts_in(self, value: T, books: [Book<T>], at: Int, number: Int) -> Bool {
+  0 <= at < books.size
+    and 0 <= number < books[at].size()
+    and @lists_before(value, books[at].values()[number])
+    and (every ahead in 0..number { @lists_before(books[at].values()[ahead], value) })
+    and every done in 0..at {
+      every ahead in books[done].values() { @lists_before(ahead, value) }
+    }
+}
+
+// Whether the books' values are listed as they first appear.
+pub spec fn Book.never_cuts_in(self, books: [Book<T>]) -> Bool {
+  every at, book in books {
+    every number in 0..book.size() {
+      every value: T { not @cuts_in(value, books, at, number) }
+    }
+  }
+}
+
+// Whether they're listed as they first appear, each preceded by just what has to rank below it.
+pub spec fn Book.cuts_in_only_as_needed(self, books: [Book<T>]) -> Bool {
+  opaque
+
+  every at, book in books {
+    every number, goal in book.values() {
+      every value: T {
+        if @cuts_in(value, books, at, number) {
+          any higher: T {
+            is_ranked_below(value, higher, books)
+              and (higher == goal or @lists_before(higher, goal))
+          }
+        }
+      }
+    }
+  }
+}
+
+pub spec fn is_ranked_below<T: Key + Copy + Owned>(lower: T, higher: T, books: [Book<T>]) -> Bool {
+  any book in books { book.lists_before(lower, higher) }
 }
 
 pub spec fn Ranking.is_true_of<T: Key + Copy + Owned>(self, books: [Book<T>]) -> Bool {

@@ -24,6 +24,64 @@ spec fn Merge.extends(self, earlier: Merge<T>) -> Bool {
     and every at, count in earlier.placed { count <= @placed[at] }
 }
 
+// Whether the last value, if there is one, is from one of the first `count` books.
+spec fn Book.ends_within(self, books: [Book<T>], count: Int) -> Bool {
+  @size() == 0 or any at, book in books { at < count and book.has(@values()[@size() - 1]) }
+}
+
+// Whether this is the earlier book, then values that had to go below `goal`, and then `goal`.
+spec fn Book.adds_just_enough_for(self, goal: T, earlier: Book<T>, books: [Book<T>]) -> Bool {
+  earlier.values().is_prefix_of(@values())
+    and @size() > 0
+    and @values()[@size() - 1] == goal
+    and every value: T {
+      if @has(value) and not earlier.has(value) and value != goal {
+        any higher: T { is_ranked_below(value, higher, books) and @has(higher) }
+      }
+    }
+}
+
+// Working up to the first value that's still unplaced lets no other cut in without need.
+proof fn takes_its_turn<T: Key + Copy + Owned>(
+  before: Merge<T>,
+  after: Merge<T>,
+  books: [Book<T>],
+  at: Int,
+) {
+  require before.is_sound(books) and 0 <= at < books.size and before.placed[at] < books[at].size()
+  require every done in 0..at { before.placed[done] == books[done].size() }
+  require before.united.cuts_in_only_as_needed(books) and before.united.ends_within(books, at + 1)
+  require after.united.adds_just_enough_for(
+    books[at].values()[before.placed[at]],
+    before.united,
+    books,
+  )
+
+  claim after.united.cuts_in_only_as_needed(books)
+
+  // The earlier values keep their places.
+  prove every b in before.united.values() {
+    every a: T {
+      after.united.lists_before(a, b) == before.united.lists_before(a, b)
+    }
+  }
+
+  // So a value either cut in already, or is new and cuts in just ahead of the goal.
+  prove every other, book in books {
+    every number in 0..book.size() {
+      every value: T {
+        if after.united.cuts_in(value, books, other, number) {
+          if number < before.placed[other] {
+            before.united.cuts_in(value, books, other, number)
+          } else {
+            other == at and number == before.placed[at] and not before.united.has(value)
+          }
+        }
+      }
+    }
+  }
+}
+
 spec fn Holder.holds<T: Key + Copy + Owned>(self, value: T, books: [Book<T>]) -> Bool {
   0 <= @book < books.size
     and 0 <= @number < books[@book].size()
