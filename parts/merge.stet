@@ -17,7 +17,7 @@ fn merge_orders<T: Key + Copy + Owned>(books: [Book<T>], growth: Growth) -> Book
 
   claim if succeeds { result.order == :ordered and result.growth == growth }
   claim if succeeds { result.cuts_in_only_as_needed(books) }
-  claim if fails conflict { conflict.is_real(books) }
+  claim if fails conflict { conflict.is_real(books) and conflict.names_no_book_twice() }
 
   holders = holders_by_value(books)
   var merge = Merge { united: Book<T>.empty(:ordered, growth), placed: List.filled(books.size, 0) }
@@ -52,7 +52,7 @@ fn Merge.work_up_to(edit self, goal: T, books: [Book<T>], holders: Map<T, List<H
   }
 
   claim if succeeds { @united.adds_just_enough_for(goal, (old self).united, books) }
-  claim if fails conflict { conflict.is_real(books) }
+  claim if fails conflict { conflict.is_real(books) and conflict.names_no_book_twice() }
 
   // A stack of the values that are waiting, each for the one after it, and the last for `value`.
   // It's a Map so that a value which ends up waiting for itself is found at once.
@@ -68,6 +68,11 @@ fn Merge.work_up_to(edit self, goal: T, books: [Book<T>], holders: Map<T, List<H
         and not @united.has(key)
         and ranking.higher == key
         and ranking.is_true_of(books)
+    }
+
+    // Each waits for the lowest unplaced value of some book, so a circle can't have a book twice.
+    invariant every _, ranking in waiting {
+      books[ranking.book].number_of(ranking.lower) == @placed[ranking.book]
     }
 
     invariant every at in 0..waiting.size {
@@ -90,9 +95,14 @@ fn Merge.work_up_to(edit self, goal: T, books: [Book<T>], holders: Map<T, List<H
 
     if @first_holding_back(holders[value]) is some(holder) {
       lower = books[holder.book].values()[@placed[holder.book]]
+      prove books[holder.book].number_of(lower) == @placed[holder.book]
+      prove books[holder.book].lists_before(lower, value)
+      prove holders.has(lower) and not @united.has(lower)
       waiting[value] = Ranking { book: holder.book, lower, higher: value }
       if waiting.position(lower) is some(start) {
-        fail OrderConflict { rankings: waiting.values()[start..].reversed() }
+        conflict = OrderConflict { rankings: waiting.values()[start..].reversed() }
+        proof closes_circle(conflict, waiting, start, books, @placed)
+        fail conflict
       }
 
       value = lower
@@ -108,6 +118,11 @@ fn Merge.work_up_to(edit self, goal: T, books: [Book<T>], holders: Map<T, List<H
 // Finds a book in which the value is still above an unplaced one.
 fn Merge.first_holding_back(self, holders: [Holder]) -> Holder? {
   proved require every holder in holders { 0 <= holder.book < @placed.size }
+  claim if result is some(holder) {
+    holders.has(holder) and @placed[holder.book] < holder.number
+  } else {
+    every holder in holders { holder.number <= @placed[holder.book] }
+  }
 
   for holder in holders {
     if @placed[holder.book] < holder.number { return holder }
@@ -124,6 +139,10 @@ fn Merge.place(edit self, value: T, _books: [Book<T>], holders: [Holder]) {
   proved require every holder in holders { @placed[holder.book] == holder.number }
   claim @is_sound(_books) and @extends(old self) and @united.size() == (old self).united.size() + 1
   claim @united.values() == (old self).united.values() + [value]
+  claim every at, book in _books {
+    @placed[at] == (old self).placed[at] or book.number_of(value) == (old self).placed[at]
+  }
+
   claim every each: T {
     @united.has(each) == ((old self).united.has(each) or each == value)
   }

@@ -35,6 +35,7 @@ pub fn Book.unite(books: [Book<T>]) -> Union<T> fails MixedOrder | OrderConflict
   claim terminates
   claim (fails MixedOrder) == (has_ordered and has_unordered)
   claim if fails OrderConflict(conflict) { has_ordered and conflict.is_real(books) }
+  claim if fails OrderConflict(conflict) { conflict.names_no_book_twice() }
   claim if succeeds { result.book.has_just_values_of(books) }
   claim if succeeds { (result.book.order == :ordered) == has_ordered }
   claim if succeeds {
@@ -168,4 +169,10 @@ pub spec fn OrderConflict.is_real<T: Key + Copy + Owned>(self, books: [Book<T>])
     and @rankings[@rankings.size - 1].higher == @rankings[0].lower
     and (every at in 1..@rankings.size { @rankings[at - 1].higher == @rankings[at].lower })
     and every ranking in @rankings { ranking.is_true_of(books) }
+}
+
+pub spec fn OrderConflict.names_no_book_twice(self) -> Bool {
+  every later in 0..@rankings.size {
+    every earlier in 0..later { @rankings[earlier].book != @rankings[later].book }
+  }
 }

@@ -82,6 +82,35 @@ proof fn takes_its_turn<T: Key + Copy + Owned>(
   }
 }
 
+// Each ranking in a circle has a different lower value, and a book has just one lowest unplaced
+// one.
+proof fn closes_circle<T: Key + Copy + Owned>(
+  conflict: OrderConflict<T>,
+  waiting: Map<T, Ranking<T>>,
+  start: Int,
+  books: [Book<T>],
+  placed: [Int],
+) {
+  require 0 <= start < waiting.size and placed.size == books.size
+  require every key, ranking in waiting {
+    ranking.higher == key
+      and ranking.is_true_of(books)
+      and books[ranking.book].number_of(ranking.lower) == placed[ranking.book]
+  }
+
+  require every at in 0..waiting.size {
+    waiting.value_at(at).lower == waiting.key_at(if at + 1 < waiting.size { at + 1 } else { start })
+  }
+
+  require conflict.rankings == waiting.values()[start..].reversed()
+
+  claim conflict.is_real(books) and conflict.names_no_book_twice()
+
+  prove every at, ranking in conflict.rankings {
+    ranking == waiting.value_at(waiting.size - 1 - at)
+  }
+}
+
 spec fn Holder.holds<T: Key + Copy + Owned>(self, value: T, books: [Book<T>]) -> Bool {
   0 <= @book < books.size
     and 0 <= @number < books[@book].size()
