@@ -62,6 +62,8 @@ pub fn Book.new(values: [T], order: Order, growth: Growth) -> Book<T> fails Repe
 }
 
 pub fn Book.empty(order: Order, growth: Growth) -> Book<T> {
+  claim result.size() == 0 and result.order == order and result.growth == growth
+
   Book { listed: Frozen.of(List<T>()), numbers: Frozen.of(Map<T, Int>()), order, growth }
 }
 

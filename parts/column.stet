@@ -15,16 +15,22 @@ pub UnknownNumber is Shown {
   }
 }
 
-pub fn Column.new(book: Book<T>) -> Column<T> { Column { owner: book, rows: Packed.new() } }
+pub fn Column.new(book: Book<T>) -> Column<T> {
+  claim result.book() == book and result.size() == 0
+
+  Column { owner: book, rows: Packed.new() }
+}
 
 pub fn Column.encode(book: Book<T>, values: [T?]) -> Column<T> fails UnknownValue<T> {
   claim succeeds == values.all(value => book.accepts(value))
   claim if succeeds { result.holds(values) and result.book().grew_from(book) }
+  claim if succeeds { result.numbered_as_needed_from(book.size()) }
 
   var column = Column<T>.new(book)
   for at, value in values {
     invariant column.holds(values[..at]) and column.book().grew_from(book)
     invariant values[..at].all(each => book.accepts(each))
+    invariant column.numbered_as_needed_from(book.size())
 
     column.push(value)
   }
@@ -95,6 +101,9 @@ pub fn Column.numbers(self) -> List<Int?> {
 pub fn Column.push(edit self, value: T?) fails UnknownValue<T> {
   claim succeeds == (old self).book().accepts(value)
   claim @book().grew_from((old self).book())
+  claim @book().size()
+    == (old self).book().size()
+      + Int(succeeds and value is some(new) and not (old self).book().has(new))
   claim @size() == (old self).size() + Int(succeeds)
   claim every row in 0..(old self).size() { @value(row) == (old self).value(row) }
   claim if succeeds { @value((old self).size()) == value }
@@ -113,6 +122,17 @@ pub fn Column.push(edit self, value: T?) fails UnknownValue<T> {
 
 pub spec fn Column.holds(self, values: [T?]) -> Bool {
   @size() == values.size and every row, value in values { @value(row) == value }
+}
+
+// Whether the codes from `first` on are all in use, and were given out as the rows needed them.
+pub spec fn Column.numbered_as_needed_from(self, first: Size) -> Bool {
+  every number in first..@book().size() {
+    any row in 0..@size() {
+      @rows.get(row) is some(stored) and stored == number and every earlier in 0..row {
+        if @rows.get(earlier) is some(other) { other < number }
+      }
+    }
+  }
 }
 
 // The bytes that each row is stored in.

@@ -6,6 +6,8 @@ pub type Tally<T: Key + Copy + Owned> { owner: Book<T>, counts: List<Int> }
   claim @counts.size == @owner.size() and every count in @counts { count >= 0 }
 
 pub fn Tally.new(book: Book<T>) -> Tally<T> {
+  claim result.book() == book and every value: T { result.count(value) == 0 }
+
   Tally { owner: book, counts: List.filled(book.size(), 0) }
 }
 
@@ -22,6 +24,8 @@ pub fn Tally.book(self) -> Book<T> { @owner }
 
 // The number of rows that have this value.
 pub fn Tally.count(self, value: T) -> Int {
+  claim if not @book().has(value) { result == 0 }
+
   if @owner.number_of(value) is some(number) { @counts[number] } else { 0 }
 }
 
