@@ -47,6 +47,10 @@ pub UnknownValue<T: Shown + Owned> is Shown {
 // the codes of all the values after it.
 pub fn Book.new(values: [T], order: Order, growth: Growth) -> Book<T> fails RepeatedValue<T> {
   claim succeeds == values.all_distinct(value => value)
+  claim if fails repeated {
+    any at, value in values { value == repeated.value and values[..at].has(value) }
+  }
+
   claim if succeeds { result.values() == values and result.order == order }
   claim if succeeds { result.growth == growth }
 
@@ -82,6 +86,7 @@ pub fn Book.has(self, value: T) -> Bool {
 // already there changes nothing, even in a closed book.
 pub fn Book.add(edit self, value: T) fails UnknownValue<T> {
   claim fails == (@growth == :closed and not (old self).has(value))
+  claim if fails unknown { unknown.value == value }
   claim @values()
     == if fails or (old self).has(value) {
       (old self).values()

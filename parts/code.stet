@@ -57,6 +57,7 @@ pub fn Code.matches(self, other: Code<T>) -> Bool fails DifferentBooks {
 // Says how this code's value ranks against the other's.
 pub fn Code.compare(self, other: Code<T>) -> Comparison fails DifferentBooks | NoOrder {
   claim succeeds == (@book() == other.book() and @book().order == :ordered)
+  claim (fails DifferentBooks) == (@book() != other.book())
   claim if succeeds { @book().ranks_as(@value(), other.value(), result) }
 
   @owner.check_same(other.owner)

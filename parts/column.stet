@@ -23,6 +23,10 @@ pub fn Column.new(book: Book<T>) -> Column<T> {
 
 pub fn Column.encode(book: Book<T>, values: [T?]) -> Column<T> fails UnknownValue<T> {
   claim succeeds == values.all(value => book.accepts(value))
+  claim if fails unknown {
+    values.has(some(unknown.value)) and not book.has(unknown.value)
+  }
+
   claim if succeeds { result.holds(values) and result.book().grew_from(book) }
   claim if succeeds { result.numbered_as_needed_from(book.size()) }
 
@@ -45,6 +49,11 @@ pub fn Column.from_numbers(book: Book<T>, numbers: [Int?]) -> Column<T> fails Un
   }
 
   claim if succeeds { result.book() == book and result.numbers() == numbers }
+  claim if fails unknown {
+    0 <= unknown.row < numbers.size
+      and numbers[unknown.row] == some(unknown.number)
+      and not 0 <= unknown.number < book.size()
+  }
 
   var rows = Packed.new()
   for row, stored in numbers {
@@ -100,6 +109,7 @@ pub fn Column.numbers(self) -> List<Int?> {
 // Adds a row. If the book is closed and lacks the value, nothing changes.
 pub fn Column.push(edit self, value: T?) fails UnknownValue<T> {
   claim succeeds == (old self).book().accepts(value)
+  claim if fails unknown { value == some(unknown.value) }
   claim @book().grew_from((old self).book())
   claim @book().size()
     == (old self).book().size()

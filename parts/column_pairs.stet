@@ -35,6 +35,11 @@ pub fn Column.append(edit self, other: Column<T>) fails DifferentBooks {
 // Says for each row whether the columns have the same value. It's none where either is missing.
 pub fn Column.matches(self, other: Column<T>) -> List<Bool?> fails DifferentBooks | DifferentSizes {
   claim succeeds == (@book() == other.book() and @size() == other.size())
+  claim (fails DifferentBooks) == (@book() != other.book())
+  claim if fails DifferentSizes(sizes) {
+    sizes.left == @size() and sizes.right == other.size() and @size() != other.size()
+  }
+
   claim if succeeds {
     result.size == @size() and every row, answer in result {
       if @value(row) is some(a) and other.value(row) is some(b) {
@@ -55,6 +60,12 @@ pub fn Column.compare(self, other: Column<T>) -> List<Comparison?>
     fails DifferentBooks | DifferentSizes | NoOrder {
   claim succeeds
     == (@book() == other.book() and @size() == other.size() and @book().order == :ordered)
+  claim (fails DifferentBooks) == (@book() != other.book())
+  claim if fails DifferentSizes(sizes) {
+    sizes.left == @size() and sizes.right == other.size() and @size() != other.size()
+  }
+
+  claim if fails NoOrder { @book().order == :unordered }
   claim if succeeds {
     result.size == @size() and every row, answer in result {
       if @value(row) is some(a) and other.value(row) is some(b) {

@@ -13,6 +13,7 @@ fn Lump.applied_to(self, value: T) -> T {
 // above and below some value, so the new book is unordered.
 pub fn Book.lump(self, values: [T], into: T) -> Recoding<T> fails UnknownValue<T> {
   claim succeeds == values.all(value => @has(value))
+  claim if fails unknown { values.has(unknown.value) and not @has(unknown.value) }
   claim if succeeds { result.source == self and result.is_regrouping() }
   claim if succeeds { result.numbers_in_turn() }
   claim if succeeds {

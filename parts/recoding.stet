@@ -45,6 +45,12 @@ pub fn Recoding.apply(self, column: Column<T>) -> Column<T> fails DifferentBooks
       if column.value(row) is some(value) { @target.has(@becomes(value)) }
     })
 
+  claim (fails DifferentBooks) == (column.book() != @source)
+  claim if fails DroppedValue(dropped) {
+    not @target.has(@becomes(dropped.value))
+      and any row in 0..column.size() { column.value(row) == some(dropped.value) }
+  }
+
   claim if succeeds { result.book() == @target and result.size() == column.size() }
   claim if succeeds {
     every row in 0..column.size() {
@@ -77,6 +83,8 @@ pub fn Recoding.apply(self, column: Column<T>) -> Column<T> fails DifferentBooks
 pub fn Recoding.apply_to_code(self, code: Code<T>) -> Code<T>
     fails DifferentBooks | DroppedValue<T> {
   claim succeeds == (code.book() == @source and @target.has(@becomes(code.value())))
+  claim (fails DifferentBooks) == (code.book() != @source)
+  claim if fails DroppedValue(dropped) { dropped.value == code.value() }
   claim if succeeds {
     result.book() == @target and result.value() == @becomes(code.value())
   }

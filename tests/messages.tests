@@ -1,0 +1,16 @@
+import codebook { DifferentBooks, DifferentSizes, DroppedValue, MixedOrder, NoOrder }
+import codebook { RepeatedValue, UnknownNumber, UnknownValue }
+
+test "each refusal says what's wrong" {
+  value: Text = "tea"
+  expect "{RepeatedValue { value }}" == "tea is listed twice"
+  expect "{UnknownValue { value }}" == "tea isn't in the code book"
+  expect "{DroppedValue { value }}" == "tea is in use, but has no code in the new code book"
+  expect "{UnknownNumber { row: 2, number: 7 }}"
+    == "row 2 has the code 7, which isn't in the code book"
+  expect "{DifferentSizes { left: 2, right: 7 }}" == "one column has 2 rows, and the other has 7"
+  expect "{DifferentBooks {}}"
+    == "the codes belong to different code books, and have to be recoded first"
+  expect "{NoOrder {}}" == "the code book has no order"
+  expect "{MixedOrder {}}" == "an ordered code book can't be united with an unordered one"
+}
