@@ -2,8 +2,6 @@
 
 pub module
 
-must only panic explicitly
-
 part parts/book
 part parts/code
 part parts/column

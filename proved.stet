@@ -1,5 +1,10 @@
 // Laws about whole jobs, which take several calls. They're stated by the rows that a user would
 // read before and after, and not by tables. The package's users can't import this file.
+
+// This covers the whole package. In codebook.stet it would bind each user's release too, which
+// would then have to prove the same guards without the claims that they rest on, and would fail.
+must only panic explicitly
+
 import ./codebook { Book, Column, Recoding }
 
 // A column can always be trimmed. It loses no answer, and its book is left with no unused value.
