@@ -1,6 +1,6 @@
 // Holds large jobs to a limit on their work. A test counts CPU time in steps, so the result doesn't
 // depend on the machine.
-import codebook { Book }
+import codebook { Book, Column, Order }
 import tasks
 
 // Enough that quadratic work is far over the limit, and linear work far under it.
@@ -10,8 +10,67 @@ const count = 50_000
 // it, as a request and JavaScript do, so it also stands in for those.
 const as_in_a_request = tasks.Limits { cpu: :total(250ms) }
 
+fn numbers(from: Int, to: Int) -> List<Int> { List.filled_by(to - from, at => from + at) }
+
+// Each of the book's values is in one row.
+fn column_of(from: Int, to: Int, order: Order = :ordered) -> Column<Int> {
+  book = Book<Int>.new(numbers(from, to), order, :open)
+  Column.from_numbers(book, List.filled_by(to - from, number => some(number)))
+}
+
 test "a request can load a large book" {
-  values = List.filled_by(count, number => number)
+  values = numbers(0, count)
   book = tasks.isolated(as_in_a_request, f: () => Book<Int>.new(values, :ordered, :closed))
   expect book.values() == values
+}
+
+test "a request can encode many new values" {
+  whole = column_of(0, count)
+  book = column_of(0, each(0, count / 2)).book()
+  column = tasks.isolated(as_in_a_request, f: () => Column.encode(book, whole.values()))
+  expect column.book() == whole.book() and column.numbers() == whole.numbers()
+}
+
+test "a request can unite large books" {
+  order = each(Order.all)
+  books = [column_of(0, count / 2, order).book(), column_of(count / 4, count, order).book()]
+  union = tasks.isolated(as_in_a_request, f: () => Book.unite(books))
+  expect union.book.values() == numbers(0, count)
+}
+
+type Tidying = trim | lump_rare | lump | move
+
+test "a request can tidy a large book, and recode its column" {
+  column = column_of(0, count)
+  tidying = each(Tidying.all)
+  recoded = tasks.isolated(as_in_a_request, f: () => {
+    recoding = match tidying {
+      :trim => column.tally().trim()
+      :lump_rare => column.tally().lump_rare(1, -1)
+      :lump => column.book().lump([0], 0)
+      :move => column.book().recoding_to(column.book())
+    }
+
+    recoding.apply(column)
+  })
+
+  expect recoded.values() == column.values()
+}
+
+// Books aren't compared here, since only a native build skips reading two that are shared.
+// test/large.stet covers that.
+test "a request can use the values that a large open book already has, one at a time" {
+  column = column_of(0, count)
+  pushed = tasks.isolated(as_in_a_request, f: () => {
+    var book = column.book(), rows = Column.new(column.book())
+    for row in 0..count {
+      code = column.code(row) else panic("no row is missing")
+      book.add(code.value())
+      rows.push(Column.encode(book, [code.value()]).value(0))
+    }
+
+    rows
+  })
+
+  expect pushed.book() == column.book() and pushed.values() == column.values()
 }
