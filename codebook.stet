@@ -3,6 +3,7 @@
 pub module
 
 part parts/book
+part parts/draft
 part parts/code
 part parts/column
 part parts/column_pairs

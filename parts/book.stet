@@ -14,9 +14,7 @@ pub type Book<T: Key + Copy + Owned> {
   pub readonly order: Order,
   pub readonly growth: Growth,
 }
-  claim @listed.size == @numbers.size
-  claim every number, value in @listed { @numbers.get(value) == number }
-  claim every value, number in @numbers { 0 <= number < @listed.size and @listed[number] == value }
+  claim are_numbered(@listed.value, @numbers.value)
 
 // What makes two books the same. The map is left out, since it follows from the list.
 //
@@ -54,21 +52,21 @@ pub fn Book.new(values: [T], order: Order, growth: Growth) -> Book<T> fails Repe
   claim if succeeds { result.values() == values and result.order == order }
   claim if succeeds { result.growth == growth }
 
-  var book = Book<T>.empty(order, growth)
+  var draft = Draft<T>.empty(order, growth)
   for at, value in values {
-    invariant book.values() == values[..at] and book.order == order and book.growth == growth
+    invariant draft.listed == values[..at] and draft.order == order and draft.growth == growth
 
-    if book.has(value) { fail RepeatedValue<T> { value } }
-    book.include(value)
+    if draft.numbers.has(value) { fail RepeatedValue<T> { value } }
+    draft.include(value)
   }
 
-  book
+  draft.book()
 }
 
 pub fn Book.empty(order: Order, growth: Growth) -> Book<T> {
   claim result.size() == 0 and result.order == order and result.growth == growth
 
-  Book { listed: Frozen.of(List<T>()), numbers: Frozen.of(Map<T, Int>()), order, growth }
+  Draft<T>.empty(order, growth).book()
 }
 
 pub fn Book.size(self) -> Size { @listed.size }
@@ -96,18 +94,8 @@ pub fn Book.add(edit self, value: T) fails UnknownValue<T> {
 
   claim @order == old @order and @growth == old @growth
 
-  if @growth == :closed and not @has(value) { fail UnknownValue<T> { value } }
-  @include(value)
-}
-
-// Adds a value even to a closed book, so it's for books that are still being built.
-fn Book.include(edit self, value: T) {
-  claim @values()
-    == if (old self).has(value) { (old self).values() } else { (old self).values() + [value] }
-
-  claim @order == old @order and @growth == old @growth
-
   if @has(value) { return }
+  if @growth == :closed { fail UnknownValue<T> { value } }
   number = @size()
   @numbers.edit_value(numbers => { numbers[value] = number })
   @listed.edit_value(listed => listed.push(value))

@@ -30,17 +30,38 @@ pub fn Column.encode(book: Book<T>, values: [T?]) -> Column<T> fails UnknownValu
   claim if succeeds { result.holds(values) and result.book().grew_from(book) }
   claim if succeeds { result.numbered_as_needed_from(book.size()) }
 
-  var column = Column<T>.new(book)
+  grown = book.grown_for(values)
+  var column = Column<T>.new(grown)
   for at, value in values {
-    invariant column.holds(values[..at]) and column.book().grew_from(book)
+    invariant column.holds(values[..at]) and column.book() == grown
     invariant values[..at].all(each => book.accepts(each))
-    invariant column.numbered_as_needed_from(book.size())
 
     column.push(value)
   }
 
   column
 }
+
+// Adds all the new values to an open book at once, so that it's copied once at most.
+fn Book.grown_for(self, values: [T?]) -> Book<T> {
+  claim result.grew_from(self) and result.lists_as_needed_from(@size(), values)
+  claim if @growth == :open { values.all(value => not result.lacks(value)) }
+
+  if @growth == :closed or not values.any(value => @lacks(value)) { return self }
+
+  var draft = @draft()
+  for at, value in values {
+    invariant draft.book().grew_from(self)
+    invariant draft.book().lists_as_needed_from(@size(), values[..at])
+    invariant values[..at].all(each => not draft.book().lacks(each))
+
+    if value is some(present) { draft.include(present) }
+  }
+
+  draft.book()
+}
+
+fn Book.lacks(self, value: T?) -> Bool { value is some(present) and not @has(present) }
 
 // Loads stored numbers. Only the caller can know that they were stored with this book.
 pub fn Column.from_numbers(book: Book<T>, numbers: [Int?]) -> Column<T> fails UnknownNumber {
@@ -140,6 +161,17 @@ pub spec fn Column.numbered_as_needed_from(self, first: Size) -> Bool {
     any row in 0..@size() {
       @rows.get(row) is some(stored) and stored == number and every earlier in 0..row {
         if @rows.get(earlier) is some(other) { other < number }
+      }
+    }
+  }
+}
+
+// The same, for values that are still to be encoded.
+spec fn Book.lists_as_needed_from(self, first: Size, values: [T?]) -> Bool {
+  every number in first..@size() {
+    any row in 0..values.size {
+      values[row] == some(@values()[number]) and every earlier in 0..row {
+        if values[earlier] is some(other) { @lists_before(other, @values()[number]) }
       }
     }
   }

@@ -42,14 +42,14 @@ fn Book.lumped(self, lump: Lump<T>) -> Recoding<T> {
   claim result.source == self and result.is_regrouping() and result.numbers_in_turn()
   claim every value: T { result.becomes(value) == lump.applied_to(value) }
 
-  var target = Book<T>.empty(:unordered, @growth), numbers = List<Int>()
+  var target = Draft<T>.empty(:unordered, @growth), numbers = List<Int>()
   for at, value in @values() {
     invariant target.order == :unordered and target.growth == @growth and numbers.size == at
     invariant every done, number in numbers {
-      target.number_of(lump.applied_to(@values()[done])) == number
+      target.numbers.get(lump.applied_to(@values()[done])) == number
     }
 
-    invariant every new in target.values() {
+    invariant every new in target.listed {
       any done in 0..at { lump.applied_to(@values()[done]) == new }
     }
 
@@ -60,12 +60,12 @@ fn Book.lumped(self, lump: Lump<T>) -> Recoding<T> {
     }
 
     new = lump.applied_to(value)
-    numbers.push(target.number_of(new) else target.size())
+    numbers.push(target.numbers.get(new) else target.listed.size)
     target.include(new)
   }
 
   if numbers.is_sorted() { target.order = @order }
-  Recoding { source: self, target, table: numbers.map(number => some(number)), lump }
+  Recoding { source: self, target: target.book(), table: numbers.map(number => some(number)), lump }
 }
 
 // Whether the target has just the values that the source's become, is open if the source is, and

@@ -7,7 +7,7 @@ part of codebook
 data Holder { book: Int, number: Int }
 
 // `placed[b]` is how many of book b's values are in `united`. They're always its lowest ones.
-type Merge<T: Key + Copy + Owned> { united: Book<T>, placed: List<Int> }
+type Merge<T: Key + Copy + Owned> { united: Draft<T>, placed: List<Int> }
 
 fn merge_orders<T: Key + Copy + Owned>(books: [Book<T>], growth: Growth) -> Book<T>
     fails OrderConflict<T> {
@@ -20,18 +20,19 @@ fn merge_orders<T: Key + Copy + Owned>(books: [Book<T>], growth: Growth) -> Book
   claim if fails conflict { conflict.is_real(books) and conflict.names_no_book_twice() }
 
   holders = holders_by_value(books)
-  var merge = Merge { united: Book<T>.empty(:ordered, growth), placed: List.filled(books.size, 0) }
+  var merge = Merge { united: Draft<T>.empty(:ordered, growth), placed: List.filled(books.size, 0) }
   for at, book in books {
     invariant merge.is_sound(books)
       and merge.united.order == :ordered
       and merge.united.growth == growth
     invariant every done in 0..at { merge.placed[done] == books[done].size() }
-    invariant merge.united.cuts_in_only_as_needed(books) and merge.united.ends_within(books, at)
+    invariant merge.united.book().cuts_in_only_as_needed(books)
+      and merge.united.book().ends_within(books, at)
 
     while merge.placed[at] < book.size() {
       decreases book.size() - merge.placed[at]
-      invariant merge.united.cuts_in_only_as_needed(books)
-        and merge.united.ends_within(books, at + 1)
+      invariant merge.united.book().cuts_in_only_as_needed(books)
+        and merge.united.book().ends_within(books, at + 1)
 
       spec before = merge
       merge.work_up_to(book.values()[merge.placed[at]], books, holders)
@@ -39,19 +40,22 @@ fn merge_orders<T: Key + Copy + Owned>(books: [Book<T>], growth: Growth) -> Book
     }
   }
 
-  merge.united
+  merge.united.book()
 }
 
 // Places `goal`, after whatever has to come below it.
 fn Merge.work_up_to(edit self, goal: T, books: [Book<T>], holders: Map<T, List<Holder>>)
     fails OrderConflict<T> {
   proved require @is_sound(books) and are_holders(holders, books)
-  proved require holders.has(goal) and not @united.has(goal)
+  proved require holders.has(goal) and not @united.book().has(goal)
   claim if succeeds {
-    @is_sound(books) and @united.has(goal) and @extends(old self)
+    @is_sound(books) and @united.book().has(goal) and @extends(old self)
   }
 
-  claim if succeeds { @united.adds_just_enough_for(goal, (old self).united, books) }
+  claim if succeeds {
+    @united.book().adds_just_enough_for(goal, (old self).united.book(), books)
+  }
+
   claim if fails conflict { conflict.is_real(books) and conflict.names_no_book_twice() }
 
   // A stack of the values that are waiting, each for the one after it, and the last for `value`.
@@ -59,13 +63,13 @@ fn Merge.work_up_to(edit self, goal: T, books: [Book<T>], holders: Map<T, List<H
   var waiting = Map<T, Ranking<T>>(), value = copy goal
   loop {
     // Each pass either places a value or makes one more wait.
-    decreases (holders.size - @united.size(), holders.size - waiting.size)
+    decreases (holders.size - @united.listed.size, holders.size - waiting.size)
     invariant @is_sound(books) and @extends(old self)
-    invariant holders.has(value) and not @united.has(value) and not waiting.has(value)
+    invariant holders.has(value) and not @united.book().has(value) and not waiting.has(value)
     invariant goal == if waiting.is_empty() { value } else { waiting.key_at(0) }
     invariant every key, ranking in waiting {
       holders.has(key)
-        and not @united.has(key)
+        and not @united.book().has(key)
         and ranking.higher == key
         and ranking.is_true_of(books)
     }
@@ -80,24 +84,24 @@ fn Merge.work_up_to(edit self, goal: T, books: [Book<T>], holders: Map<T, List<H
         == if at + 1 < waiting.size { waiting.key_at(at + 1) } else { value }
     }
 
-    invariant (old self).united.values().is_prefix_of(@united.values())
+    invariant (old self).united.listed.is_prefix_of(@united.listed)
     invariant every each: T {
-      if @united.has(each) and not (old self).united.has(each) {
+      if @united.book().has(each) and not (old self).united.book().has(each) {
         any higher: T {
           is_ranked_below(each, higher, books)
-            and (@united.has(higher) or waiting.has(higher) or higher == value)
+            and (@united.book().has(higher) or waiting.has(higher) or higher == value)
         }
       }
     }
 
-    proof pigeonhole(@united.values(), each => each, holders.keys())
+    proof pigeonhole(@united.listed, each => each, holders.keys())
     proof pigeonhole(waiting.keys(), each => each, holders.keys())
 
     if @first_holding_back(holders[value]) is some(holder) {
       lower = books[holder.book].values()[@placed[holder.book]]
       prove books[holder.book].number_of(lower) == @placed[holder.book]
       prove books[holder.book].lists_before(lower, value)
-      prove holders.has(lower) and not @united.has(lower)
+      prove holders.has(lower) and not @united.book().has(lower)
       waiting[value] = Ranking { book: holder.book, lower, higher: value }
       if waiting.position(lower) is some(start) {
         conflict = OrderConflict { rankings: waiting.values()[start..].reversed() }
@@ -137,14 +141,16 @@ fn Merge.place(edit self, value: T, _books: [Book<T>], holders: [Holder]) {
     and are_holders_of(holders, value, _books)
     and not holders.is_empty()
   proved require every holder in holders { @placed[holder.book] == holder.number }
-  claim @is_sound(_books) and @extends(old self) and @united.size() == (old self).united.size() + 1
-  claim @united.values() == (old self).united.values() + [value]
+  claim @is_sound(_books)
+    and @extends(old self)
+    and @united.listed.size == (old self).united.listed.size + 1
+  claim @united.listed == (old self).united.listed + [value]
   claim every at, book in _books {
     @placed[at] == (old self).placed[at] or book.number_of(value) == (old self).placed[at]
   }
 
   claim every each: T {
-    @united.has(each) == ((old self).united.has(each) or each == value)
+    @united.book().has(each) == ((old self).united.book().has(each) or each == value)
   }
 
   for at, holder in holders {

@@ -54,23 +54,24 @@ pub fn Tally.trim(self) -> Recoding<T> {
   claim result.target.order == @book().order and result.target.growth == @book().growth
   claim every value: T { result.target.has(value) == (@count(value) > 0) }
 
-  var target = Book<T>.empty(@owner.order, @owner.growth)
+  var target = Draft<T>.empty(@owner.order, @owner.growth)
   for number, value in @owner.values() {
     invariant target.order == @owner.order and target.growth == @owner.growth
     invariant every each: T {
-      target.has(each) == (@count(each) > 0 and @owner.number_of(each) is some(n) and n < number)
+      target.book().has(each)
+        == (@count(each) > 0 and @owner.number_of(each) is some(n) and n < number)
     }
 
     invariant every a: T {
       every b: T {
-        if target.lists_before(a, b) { @owner.lists_before(a, b) }
+        if target.book().lists_before(a, b) { @owner.lists_before(a, b) }
       }
     }
 
     if @counts[number] > 0 { target.include(value) }
   }
 
-  @owner.recoding_to(target)
+  @owner.recoding_to(target.book())
 }
 
 pub spec fn Column.rows_with(self, value: T) -> Int {

@@ -76,33 +76,42 @@ fn collect_values<T: Key + Copy + Owned>(books: [Book<T>], growth: Growth) -> Bo
   claim result.never_cuts_in(books)
   claim if books.size > 0 { books[0].values().is_prefix_of(result.values()) }
 
-  var united = Book<T>.empty(:unordered, growth)
+  var united = Draft<T>.empty(:unordered, growth)
   for at, book in books {
-    invariant united.never_cuts_in(books)
+    invariant united.book().never_cuts_in(books)
     invariant if at == 0 {
-      united.size() == 0
+      united.listed.size == 0
     } else {
-      books[0].values().is_prefix_of(united.values())
+      books[0].values().is_prefix_of(united.listed)
     }
 
     for number, value in book.values() {
-      invariant united.never_cuts_in(books)
+      invariant united.book().never_cuts_in(books)
       invariant if at == 0 {
-        united.values() == book.values()[..number]
+        united.listed == book.values()[..number]
       } else {
-        books[0].values().is_prefix_of(united.values())
+        books[0].values().is_prefix_of(united.listed)
       }
 
       invariant every each: T {
-        united.has(each)
+        united.book().has(each)
           == (books[..at].any(done => done.has(each)) or book.values()[..number].has(each))
       }
 
+      spec before = united.book()
       united.include(value)
+
+      // The earlier values keep their places, and a new one goes after them all.
+      prove every a: T {
+        every b: T {
+          united.book().lists_before(a, b)
+            == (before.lists_before(a, b) or (before.has(a) and b == value and not before.has(b)))
+        }
+      }
     }
   }
 
-  united
+  united.book()
 }
 
 pub spec fn Book.has_just_values_of(self, books: [Book<T>]) -> Bool {

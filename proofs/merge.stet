@@ -5,13 +5,15 @@ part of codebook
 // Whether `united` has just the placed values of the books, in each book's order.
 spec fn Merge.is_sound(self, books: [Book<T>]) -> Bool {
   @placed.size == books.size
-    and (every value in @united.values() { books.any(book => book.has(value)) })
+    and (every value in @united.listed { books.any(book => book.has(value)) })
     and every at, book in books {
       0 <= @placed[at] <= book.size()
-        and (every number, value in book.values() { @united.has(value) == (number < @placed[at]) })
+        and (every number, value in book.values() {
+          @united.book().has(value) == (number < @placed[at])
+        })
         and every high in 0..@placed[at] {
           every low in 0..high {
-            @united.lists_before(book.values()[low], book.values()[high])
+            @united.book().lists_before(book.values()[low], book.values()[high])
           }
         }
     }
@@ -50,19 +52,17 @@ proof fn takes_its_turn<T: Key + Copy + Owned>(
 ) {
   require before.is_sound(books) and 0 <= at < books.size and before.placed[at] < books[at].size()
   require every done in 0..at { before.placed[done] == books[done].size() }
-  require before.united.cuts_in_only_as_needed(books) and before.united.ends_within(books, at + 1)
-  require after.united.adds_just_enough_for(
-    books[at].values()[before.placed[at]],
-    before.united,
-    books,
-  )
+  require before.united.book().cuts_in_only_as_needed(books)
+    and before.united.book().ends_within(books, at + 1)
+  require after.united.book()
+    .adds_just_enough_for(books[at].values()[before.placed[at]], before.united.book(), books)
 
-  claim after.united.cuts_in_only_as_needed(books)
+  claim after.united.book().cuts_in_only_as_needed(books)
 
   // The earlier values keep their places.
-  prove every b in before.united.values() {
+  prove every b in before.united.listed {
     every a: T {
-      after.united.lists_before(a, b) == before.united.lists_before(a, b)
+      after.united.book().lists_before(a, b) == before.united.book().lists_before(a, b)
     }
   }
 
@@ -70,11 +70,11 @@ proof fn takes_its_turn<T: Key + Copy + Owned>(
   prove every other, book in books {
     every number in 0..book.size() {
       every value: T {
-        if after.united.cuts_in(value, books, other, number) {
+        if after.united.book().cuts_in(value, books, other, number) {
           if number < before.placed[other] {
-            before.united.cuts_in(value, books, other, number)
+            before.united.book().cuts_in(value, books, other, number)
           } else {
-            other == at and number == before.placed[at] and not before.united.has(value)
+            other == at and number == before.placed[at] and not before.united.book().has(value)
           }
         }
       }

@@ -84,6 +84,6 @@ refused private-field 'recoding.table = []'
 # Giving a book an order, or a closed one a value.
 refused private-field 'book.order = :ordered'
 refused private-field 'book.growth = :open'
-refused not-public 'book.include("new")'
+refused not-public '_ = book.draft()'
 
 exit $status

@@ -1,0 +1,40 @@
+part of codebook
+
+// A book that's still being filled. A server's request, a task or JavaScript copies a Frozen value
+// each time that it's changed, so a book's contents are only frozen once they're complete.
+type Draft<T: Key + Copy + Owned> {
+  listed: List<T>,
+  numbers: Map<T, Int>,
+  order: Order,
+  growth: Growth,
+}
+  claim are_numbered(@listed, @numbers)
+
+// Whether the map has just the list's values, each with its position.
+spec fn are_numbered<T: Key + Copy + Owned>(listed: [T], numbers: Map<T, Int>) -> Bool {
+  listed.size == numbers.size
+    and (every number, value in listed { numbers.get(value) == number })
+    and every value, number in numbers { 0 <= number < listed.size and listed[number] == value }
+}
+
+fn Draft.empty(order: Order, growth: Growth) -> Draft<T> {
+  Draft { listed: List<T>(), numbers: Map<T, Int>(), order, growth }
+}
+
+fn Book.draft(self) -> Draft<T> {
+  Draft { listed: @listed.value, numbers: @numbers.value, order: @order, growth: @growth }
+}
+
+fn Draft.book(take self) -> Book<T> {
+  Book { listed: Frozen.of(@listed), numbers: Frozen.of(@numbers), order: @order, growth: @growth }
+}
+
+// Gives a new value the next number, even if the book is to be closed.
+fn Draft.include(edit self, value: T) {
+  claim @listed == if (old @listed).has(value) { old @listed } else { old @listed + [value] }
+  claim @order == old @order and @growth == old @growth
+
+  if @numbers.has(value) { return }
+  @numbers[value] = @listed.size
+  @listed.push(value)
+}
