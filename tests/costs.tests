@@ -74,3 +74,9 @@ test "a request can use the values that a large open book already has, one at a 
 
   expect pushed.book() == column.book() and pushed.values() == column.values()
 }
+
+test "a request can unite many books that share their top value" {
+  books = List.filled_by(count, at => Book<Int>.new([at, count], :ordered, :closed))
+  union = tasks.isolated(as_in_a_request, f: () => Book.unite(books))
+  expect union.book.values() == numbers(0, count + 1)
+}
