@@ -80,3 +80,34 @@ test "a request can unite many books that share their top value" {
   union = tasks.isolated(as_in_a_request, f: () => Book.unite(books))
   expect union.book.values() == numbers(0, count + 1)
 }
+
+// How many of the books have the same value at one level of their scales.
+type Sharing = all_of_them | some_of_them | just_one
+
+fn Sharing.value_for(self, book: Int) -> Int {
+  match self {
+    :all_of_them => 0
+    :some_of_them => book / 100
+    :just_one => book
+  }
+}
+
+test "the work of a union is in proportion to its books, however they overlap" {
+  levels = [each(Sharing.all), each(Sharing.all), each(Sharing.all)]
+  var scales = List.filled_by(
+    count / 10,
+    book => List.filled_by(levels.size, level => level * count + levels[level].value_for(book)),
+  )
+
+  // With the top values first, every value has to wait for those below it.
+  if each(false, true) { scales.insert(0, scales.map(scale => scale[2]).reversed()) }
+  for edit scale in scales { scale.dedup() }
+
+  books = scales.map(scale => Book<Int>.new(scale, :ordered, :closed))
+  union = tasks.isolated(tasks.Limits { cpu: :total(25ms) }, f: () => Book.unite(books))
+  for scale in scales {
+    expect scale
+      .map(value => union.book.code_of(value)?.number() else panic("it's lost"))
+      .is_sorted()
+  }
+}
