@@ -6,6 +6,10 @@ part of codebook
 // A book that has some value, and the value's number there.
 data Holder { book: Int, number: Int }
 
+// Why a value can't be placed yet. Its first `cleared` holders no longer hold it back, and aren't
+// read again, since that would take quadratic time for a value that many books have.
+data Wait<T: Owned> { ranking: Ranking<T>, cleared: Int }
+
 // `placed[b]` is how many of book b's values are in `united`. They're always its lowest ones.
 type Merge<T: Key + Copy + Owned> { united: Draft<T>, placed: List<Int> }
 
@@ -60,27 +64,30 @@ fn Merge.work_up_to(edit self, goal: T, books: [Book<T>], holders: Map<T, List<H
 
   // A stack of the values that are waiting, each for the one after it, and the last for `value`.
   // It's a Map so that a value which ends up waiting for itself is found at once.
-  var waiting = Map<T, Ranking<T>>(), value = copy goal
+  var waiting = Map<T, Wait<T>>(), value = copy goal, cleared = 0
   loop {
     // Each pass either places a value or makes one more wait.
     decreases (holders.size - @united.listed.size, holders.size - waiting.size)
     invariant @is_sound(books) and @extends(old self)
     invariant holders.has(value) and not @united.book().has(value) and not waiting.has(value)
     invariant goal == if waiting.is_empty() { value } else { waiting.key_at(0) }
-    invariant every key, ranking in waiting {
+    invariant every key, wait in waiting {
       holders.has(key)
         and not @united.book().has(key)
-        and ranking.higher == key
-        and ranking.is_true_of(books)
+        and wait.ranking.higher == key
+        and wait.ranking.is_true_of(books)
     }
 
+    invariant @has_cleared(holders[value], cleared)
+    invariant every key, wait in waiting { @has_cleared(holders[key], wait.cleared) }
+
     // Each waits for the lowest unplaced value of some book, so a circle can't have a book twice.
-    invariant every _, ranking in waiting {
-      books[ranking.book].number_of(ranking.lower) == @placed[ranking.book]
+    invariant every _, wait in waiting {
+      books[wait.ranking.book].number_of(wait.ranking.lower) == @placed[wait.ranking.book]
     }
 
     invariant every at in 0..waiting.size {
-      waiting.value_at(at).lower
+      waiting.value_at(at).ranking.lower
         == if at + 1 < waiting.size { waiting.key_at(at + 1) } else { value }
     }
 
@@ -97,42 +104,51 @@ fn Merge.work_up_to(edit self, goal: T, books: [Book<T>], holders: Map<T, List<H
     proof pigeonhole(@united.listed, each => each, holders.keys())
     proof pigeonhole(waiting.keys(), each => each, holders.keys())
 
-    if @first_holding_back(holders[value]) is some(holder) {
+    cleared = @count_cleared(holders[value], cleared)
+    if holders[value].get(cleared) is some(holder) {
       lower = books[holder.book].values()[@placed[holder.book]]
       prove books[holder.book].number_of(lower) == @placed[holder.book]
       prove books[holder.book].lists_before(lower, value)
       prove holders.has(lower) and not @united.book().has(lower)
-      waiting[value] = Ranking { book: holder.book, lower, higher: value }
+      waiting[value] = Wait {
+        ranking: Ranking { book: holder.book, lower, higher: value },
+        cleared,
+      }
+
       if waiting.position(lower) is some(start) {
-        conflict = OrderConflict { rankings: waiting.values()[start..].reversed() }
+        conflict = OrderConflict {
+          rankings: waiting.values()[start..].map(wait => wait.ranking).reversed(),
+        }
+
         proof closes_circle(conflict, waiting, start, books, @placed)
         fail conflict
       }
 
       value = lower
+      cleared = 0
     } else {
       @place(value, books, holders[value])
       if waiting.is_empty() { return }
       value = waiting.key_at(waiting.size - 1)
+      cleared = waiting[value].cleared
       waiting.swap_remove(value)
     }
   }
 }
 
-// Finds a book in which the value is still above an unplaced one.
-fn Merge.first_holding_back(self, holders: [Holder]) -> Holder? {
+// Counts a value's holders up to the first that still has it above an unplaced value. The first
+// `known` of them have been counted already.
+fn Merge.count_cleared(self, holders: [Holder], known: Int) -> Int {
   proved require every holder in holders { 0 <= holder.book < @placed.size }
-  claim if result is some(holder) {
-    holders.has(holder) and @placed[holder.book] < holder.number
-  } else {
-    every holder in holders { holder.number <= @placed[holder.book] }
+  proved require @has_cleared(holders, known)
+  claim @has_cleared(holders, result)
+  claim result == holders.size or @placed[holders[result].book] < holders[result].number
+
+  for at in known..holders.size {
+    if @placed[holders[at].book] < holders[at].number { return at }
   }
 
-  for holder in holders {
-    if @placed[holder.book] < holder.number { return holder }
-  }
-
-  none
+  holders.size
 }
 
 // Appends a value that waits for nothing. `_books` is only for the proof.

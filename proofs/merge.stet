@@ -26,6 +26,13 @@ spec fn Merge.extends(self, earlier: Merge<T>) -> Bool {
     and every at, count in earlier.placed { count <= @placed[at] }
 }
 
+// Whether the first `count` of a value's holders have nothing unplaced below it.
+spec fn Merge.has_cleared(self, holders: [Holder], count: Int) -> Bool {
+  0 <= count <= holders.size and every at in 0..count {
+    0 <= holders[at].book < @placed.size and holders[at].number <= @placed[holders[at].book]
+  }
+}
+
 // Whether the last value, if there is one, is from one of the first `count` books.
 spec fn Book.ends_within(self, books: [Book<T>], count: Int) -> Bool {
   @size() == 0 or any at, book in books { at < count and book.has(@values()[@size() - 1]) }
@@ -86,28 +93,29 @@ proof fn takes_its_turn<T: Key + Copy + Owned>(
 // one.
 proof fn closes_circle<T: Key + Copy + Owned>(
   conflict: OrderConflict<T>,
-  waiting: Map<T, Ranking<T>>,
+  waiting: Map<T, Wait<T>>,
   start: Int,
   books: [Book<T>],
   placed: [Int],
 ) {
   require 0 <= start < waiting.size and placed.size == books.size
-  require every key, ranking in waiting {
-    ranking.higher == key
-      and ranking.is_true_of(books)
-      and books[ranking.book].number_of(ranking.lower) == placed[ranking.book]
+  require every key, wait in waiting {
+    wait.ranking.higher == key
+      and wait.ranking.is_true_of(books)
+      and books[wait.ranking.book].number_of(wait.ranking.lower) == placed[wait.ranking.book]
   }
 
   require every at in 0..waiting.size {
-    waiting.value_at(at).lower == waiting.key_at(if at + 1 < waiting.size { at + 1 } else { start })
+    waiting.value_at(at).ranking.lower
+      == waiting.key_at(if at + 1 < waiting.size { at + 1 } else { start })
   }
 
-  require conflict.rankings == waiting.values()[start..].reversed()
+  require conflict.rankings == waiting.values()[start..].map(wait => wait.ranking).reversed()
 
   claim conflict.is_real(books) and conflict.names_no_book_twice()
 
   prove every at, ranking in conflict.rankings {
-    ranking == waiting.value_at(waiting.size - 1 - at)
+    ranking == waiting.value_at(waiting.size - 1 - at).ranking
   }
 }
 
