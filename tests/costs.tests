@@ -111,3 +111,16 @@ test "the work of a union is in proportion to its books, however they overlap" {
       .is_sorted()
   }
 }
+
+test "a row takes one byte in a book of 255 values, and two in a book of 65,535" {
+  (size, bytes) = each((255, 1), (65_535, 2))
+  book = column_of(0, size).book()
+  rows = 1 << 20
+  last = tasks.isolated(tasks.Limits { memory: rows * bytes * 7 / 4 }, f: () => {
+    var column = Column.new(book)
+    for _ in 0..rows { column.push(size - 1) }
+    copy column.value(rows - 1)
+  })
+
+  expect last == size - 1
+}
