@@ -7,6 +7,16 @@ must only panic explicitly
 
 import ./codebook { Book, Column, Recoding }
 
+// An open book takes any rows, and they come back from what README.md says to save.
+pub fn saved_and_loaded(book: Book<Text>, rows: [Text?]) -> Column<Text> {
+  claim if book.growth == :open { succeeds }
+  claim if succeeds { result.holds(rows) }
+
+  column = Column.encode(book, rows)
+  saved = column.book()
+  Column.from_numbers(Book<Text>.new(saved.values(), saved.order, saved.growth), column.numbers())
+}
+
 // A column can always be trimmed. It loses no answer, and its book is left with no unused value.
 pub fn trimmed(column: Column<Text>) -> Column<Text> {
   claim succeeds and result.values() == column.values()

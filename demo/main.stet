@@ -12,7 +12,7 @@ fn main() {
   old_scale = Book<Text>.new(["low", "high", "extreme"], :ordered, :closed)
   new_scale = Book<Text>.new(["zero", "low", "medium", "high"], :ordered, :closed)
   last_year = Column.from_numbers(old_scale, [0, 1, none, 1])
-  this_year = Column.from_numbers(new_scale, [2, 3, 0, 2])
+  this_year = Column.encode(new_scale, ["medium", "high", "zero", "medium"])
 
   _ = last_year.compare(this_year) catch e {
     Console.print("Refused: {e}")

@@ -14,12 +14,11 @@ fn Stopwatch.lap(edit self, step: Str, is_right: Bool) {
 fn many_rows(edit watch: Stopwatch) {
   rows = 10_000_000
   scale = Book<Text>.new(["low", "medium", "high", "unused"], :ordered, :closed)
-  var column = Column.new(scale)
-  for row in 0..rows {
-    column.push(if row % 4 == 3 { none } else { scale.values()[row % 4] })
-  }
-
-  watch.lap("encode ten million rows", column.size() == rows)
+  half: List<Text?> =
+    List.filled_by(rows / 2, row => if row % 4 == 3 { none } else { scale.values()[row % 4] })
+  var column = Column.encode(scale, half)
+  column.append(Column.encode(scale, half))
+  watch.lap("encode and join ten million rows", column.size() == rows)
 
   trimmed = column.tally().trim().apply(column)
   watch.lap("trim them", trimmed.book().size() == 3 and trimmed.tally().count("high") == rows / 4)
