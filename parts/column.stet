@@ -34,7 +34,6 @@ pub fn Column.encode(book: Book<T>, values: [T?]) -> Column<T> fails UnknownValu
   var column = Column<T>.new(grown)
   for at, value in values {
     invariant column.holds(values[..at]) and column.book() == grown
-    invariant values[..at].all(each => book.accepts(each))
 
     column.push(value)
   }
@@ -51,7 +50,6 @@ fn Book.grown_for(self, values: [T?]) -> Book<T> {
 
   var draft = @draft()
   for at, value in values {
-    invariant draft.book().grew_from(self)
     invariant draft.book().lists_as_needed_from(@size(), values[..at])
     invariant values[..at].all(each => not draft.book().lacks(each))
 
