@@ -7,9 +7,9 @@ must only panic explicitly
 
 import ./codebook { Book, Column, Recoding }
 
-// An open book takes any rows, and they come back from what README.md says to save.
+// Any rows that a book accepts come back from what README.md says to save.
 pub fn saved_and_loaded(book: Book<Text>, rows: [Text?]) -> Column<Text> {
-  claim if book.growth == :open { succeeds }
+  claim succeeds == rows.all(row => book.accepts(row))
   claim if succeeds { result.holds(rows) }
 
   column = Column.encode(book, rows)
