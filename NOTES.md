@@ -2,7 +2,8 @@
 
 ## Open questions about the spec
 - **Where does a value go when ordered books don't say?** `low < high` and `low < medium` leave `high` and `medium` open. The spec allows only success or a conflict, so the union succeeds. Values are taken as they first appear, each preceded by whatever has to rank below it, which here gives `low < high < medium`. That choice then counts as part of the new book's order, so many books should be united in one call, and not two at a time.
-- **Where does a new value go in a book that's both open and ordered?** At the top, so that no code changes. To put it elsewhere, unite the book with one that shows its place.
+- **Where does a new value go in a book that's both open and ordered?** At the top, so that no code changes. To put it elsewhere, unite the book with one that shows its place. That goes for a value that was trimmed or lumped away too: trim `low` from `low < high`, add it again, and it ranks above `high`. The alternative is for trimming and lumping to close an ordered book, so that such a value is refused.
+- **Is an open book still the same book once it has grown?** No. Each version is a book of its own, so a code that was taken before an `add` has to be recoded before it's compared with one taken after, and keeping many versions takes quadratic memory. The alternative is for versions to share their values and accept each other's codes. Then `values()` would have to return a copy, and finding a value in a grown book would be slower.
 - **What happens to the order when the lumped values aren't neighbors?** No place for the lump would be true, so the new book is unordered.
 - **Can an ordered book be united with an unordered one?** No. It's refused, since the answer would either lose an order or invent one.
 - **Does "values of any type" include floats?** No. A value has to be usable as a Map's key, which a float isn't in Stet. A Decimal is.
@@ -24,4 +25,3 @@
 - An unused value counts as rare, unless it's trimmed first.
 - Recoding never adds a value to its target, even an open one. A row whose value has no new code is refused.
 - Comparing a missing row gives no answer, even against another missing row.
-- An open, ordered book forgets where a trimmed or lumped value stood. If that value is added again, it ranks highest, like any new one.
