@@ -5,7 +5,7 @@
 // would then have to prove the same guards without the claims that they rest on, and would fail.
 must only panic explicitly
 
-import ./codebook { Book, Column, Recoding }
+import ./codebook { Book, Column, Recoding, Tally }
 
 // Any rows that a book accepts come back from what README.md says to save.
 pub fn saved_and_loaded(book: Book<Text>, rows: [Text?]) -> Column<Text> {
@@ -42,6 +42,30 @@ pub fn lumped(column: Column<Text>, min_count: Int, into: Text) -> Column<Text> 
   column.tally().lump_rare(min_count, into).apply(column)
 }
 
+// Whatever is added to a trimmed book, it never ranks two of the old book's values the other way
+// round. `grown` stands for any book that adding, pushing and encoding could make of it.
+pub proof fn trimmed_and_grown(tally: Tally<Text>, grown: Book<Text>) {
+  claim if grown.grew_from(tally.trim().target) { not contradicts(grown, tally.book()) }
+}
+
+// The same goes for each kind of lumping.
+pub proof fn rare_lumped_and_grown(
+  tally: Tally<Text>,
+  min_count: Int,
+  into: Text,
+  grown: Book<Text>,
+) {
+  claim if grown.grew_from(tally.lump_rare(min_count, into).target) {
+    not contradicts(grown, tally.book())
+  }
+}
+
+pub proof fn lumped_and_grown(book: Book<Text>, values: [Text], into: Text, grown: Book<Text>) {
+  claim if book.lump(values, into) returns lumping and grown.grew_from(lumping.target) {
+    not contradicts(grown, book)
+  }
+}
+
 // Lumping only costs a book its order if some other value lies between two that are merged.
 // `lump` and `lump_rare` both claim what the first line requires.
 pub proof fn neighbors_keep_order(lumping: Recoding<Text>) {
@@ -74,6 +98,13 @@ pub proof fn same_books(a: Book<Text>, b: Book<Text>) {
 pub proof fn rows_are_small(column: Column<Text>) {
   claim if column.book().size() <= 255 { column.row_size() == 1 }
   claim if column.book().size() <= 65_535 { column.row_size() <= 2 }
+}
+
+// Whether `later` ranks some two values the other way round from `earlier`.
+pub spec fn contradicts(later: Book<Text>, earlier: Book<Text>) -> Bool {
+  later.order == :ordered and any a: Text {
+    any b: Text { earlier.lists_before(a, b) and later.lists_before(b, a) }
+  }
 }
 
 pub spec fn reverses_any(before: Column<Text>, after: Column<Text>) -> Bool {
