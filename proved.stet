@@ -58,11 +58,27 @@ pub proof fn rare_lumped_and_grown(
   claim if grown.grew_from(tally.lump_rare(min_count, into).target) {
     not contradicts(grown, tally.book())
   }
+
+  if tally.lump_rare(min_count, into) returns lumping { regrouped_and_grown(lumping, into, grown) }
 }
 
 pub proof fn lumped_and_grown(book: Book<Text>, values: [Text], into: Text, grown: Book<Text>) {
   claim if book.lump(values, into) returns lumping and grown.grew_from(lumping.target) {
     not contradicts(grown, book)
+  }
+}
+
+// A value that's in both books wasn't lumped, so it's still in its place among the others.
+proof fn regrouped_and_grown(lumping: Recoding<Text>, into: Text, grown: Book<Text>) {
+  require lumping.is_regrouping()
+  require every value in lumping.source.values() {
+    lumping.becomes(value) == value or lumping.becomes(value) == into
+  }
+
+  claim if grown.grew_from(lumping.target) { not contradicts(grown, lumping.source) }
+
+  prove every value in lumping.source.values() {
+    if lumping.target.has(value) { lumping.becomes(value) == value }
   }
 }
 

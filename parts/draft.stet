@@ -38,3 +38,13 @@ fn Draft.include(edit self, value: T) {
   @numbers[value] = @listed.size
   @listed.push(value)
 }
+
+// Closes an ordered book that lacks a value of the one it was made from. Left open, it would take
+// that value back at the top, above those that it used to rank below.
+fn Draft.close_if_lacking(edit self, source: Book<T>) {
+  if @order == :ordered
+      and @growth == :open
+      and source.values().any(value => not @numbers.has(value)) {
+    @growth = :closed
+  }
+}

@@ -10,7 +10,8 @@ fn Lump.applied_to(self, value: T) -> T {
 // the book. It takes the place of the first value that ends up in it.
 //
 // An ordered book stays ordered if those values are neighbors. Otherwise the lump would be both
-// above and below some value, so the new book is unordered.
+// above and below some value, so the new book is unordered. A book that stays ordered and loses a
+// value is closed, even if that value was only renamed.
 pub fn Book.lump(self, values: [T], into: T) -> Recoding<T> fails UnknownValue<T> {
   claim succeeds == values.all(value => @has(value))
   claim if fails unknown { values.has(unknown.value) and not @has(unknown.value) }
@@ -65,17 +66,18 @@ fn Book.lumped(self, lump: Lump<T>) -> Recoding<T> {
   }
 
   if numbers.is_sorted() { target.order = @order }
+  target.close_if_lacking(self)
   Recoding { source: self, target: target.book(), table: numbers.map(number => some(number)), lump }
 }
 
-// Whether the target has just the values that the source's become, is open if the source is, and
+// Whether the target has just the values that the source's become, is closed just as needed, and
 // keeps the source's order exactly when the new codes agree with it.
 pub spec fn Recoding.is_regrouping(self) -> Bool {
   (every value in @source.values() { @target.has(@becomes(value)) })
     and (every new in @target.values() {
       any value in @source.values() { @becomes(value) == new }
     })
-    and @target.growth == @source.growth
+    and @closes_as_needed()
     and (@target.order == :ordered) == (@source.order == :ordered and @keeps_order())
 }
 

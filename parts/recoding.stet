@@ -103,6 +103,14 @@ pub spec fn Recoding.lumps_nothing(self) -> Bool {
   every value: T { @becomes(value) == value }
 }
 
+// Whether the target is closed if it's ordered and lacks one of the source's values, and is
+// otherwise as open or closed as the source.
+pub spec fn Recoding.closes_as_needed(self) -> Bool {
+  has_lost_value = any value in @source.values() { not @target.has(value) }
+  @target.growth
+    == if @target.order == :ordered and has_lost_value { :closed } else { @source.growth }
+}
+
 // Whether no two codes change places.
 pub spec fn Recoding.keeps_order(self) -> Bool {
   every high in 0..@table.size {

@@ -48,10 +48,11 @@ pub fn Tally.add(edit self, column: Column<T>) fails DifferentBooks {
   }
 }
 
-// Makes a book without the values that no row uses. The rest stay in their order.
+// Makes a book without the values that no row uses. The rest stay in their order. An ordered book
+// that loses a value is closed.
 pub fn Tally.trim(self) -> Recoding<T> {
   claim result.source == @book() and result.lumps_nothing() and result.keeps_order()
-  claim result.target.order == @book().order and result.target.growth == @book().growth
+  claim result.target.order == @book().order and result.closes_as_needed()
   claim every value: T { result.target.has(value) == (@count(value) > 0) }
 
   var target = Draft<T>.empty(@owner.order, @owner.growth)
@@ -71,6 +72,7 @@ pub fn Tally.trim(self) -> Recoding<T> {
     if @counts[number] > 0 { target.include(value) }
   }
 
+  target.close_if_lacking(@owner)
   @owner.recoding_to(target.book())
 }
 

@@ -20,3 +20,50 @@ test "a value that was lumped away from an ordered book is refused" {
   expect lumping.target == Book<Text>.new(["not high", "high"], :ordered, :closed)
   expect lumping.table == [0, 0, 1]
 }
+
+test "uniting with the original book puts a trimmed value back in its place" {
+  trimmed = Column.encode(scale(), ["medium", "high", none, "high"]).tally().trim().target
+  union = Book.unite([trimmed, scale()])
+  expect union.book == scale()
+}
+
+test "a book that loses no value stays open" {
+  tally = Column.encode(scale(), ["low", "medium", "high", none, "high"]).tally()
+  for recoding in [tally.trim(), tally.lump_rare(1, "other"), scale().lump(["low"], "low")] {
+    var book = copy recoding.target
+    expect book == scale()
+    book.add("extreme")
+    expect book.code_of("extreme")?.number() == 3
+  }
+}
+
+test "lumping one value under a new name closes an ordered book" {
+  expect scale().lump(["low"], "Low").target
+    == Book<Text>.new(["Low", "medium", "high"], :ordered, :closed)
+}
+
+test "an ordered book is closed even if it only loses its top value" {
+  closed = Book<Text>.new(["low", "medium"], :ordered, :closed)
+  expect Column.encode(scale(), ["low", "medium"]).tally().trim().target == closed
+  expect scale().lump(["high"], "medium").target == closed
+}
+
+test "trimming with no rows closes an ordered book, unless it had no values to lose" {
+  expect Column.new(scale()).tally().trim().target == Book<Text>.empty(:ordered, :closed)
+
+  empty = Book<Text>.empty(:ordered, :open)
+  expect Column.new(empty).tally().trim().target == empty
+}
+
+test "a book that lumping makes unordered stays open" {
+  expect scale().lump(["low", "high"], "ends").target
+    == Book<Text>.new(["ends", "medium"], :unordered, :open)
+}
+
+test "an unordered book takes a trimmed value back" {
+  colors = Book<Text>.new(["red", "green", "blue"], :unordered, :open)
+  var book = copy Column.encode(colors, ["blue"]).tally().trim().target
+  expect book == Book<Text>.new(["blue"], :unordered, :open)
+  book.add("red")
+  expect book.code_of("red")?.number() == 1
+}

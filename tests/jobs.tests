@@ -54,9 +54,14 @@ fn Model.numbers(self) -> List<Int?> { @rows.map(row => some(Int(try @values.fin
 
 fn Model.count(self, value: Int) -> Int { @rows.count(row => row == value) }
 
+fn Model.replace_values(edit self, values: [Int]) {
+  if @order == :ordered and not Set.of(values).has_all(Set.of(@values)) { @growth = :closed }
+  @values = values
+}
+
 fn Model.lump(edit self, lumped: [Int], into: Int) {
   if not plain.are_neighbors(@values, lumped, into) { @order = :unordered }
-  @values = plain.without_repeats(@values.map(value => renamed(value, lumped, into)))
+  @replace_values(plain.without_repeats(@values.map(value => renamed(value, lumped, into))))
   @rows = @rows.map(row => some(renamed(try row, lumped, into)))
 }
 
@@ -115,7 +120,7 @@ fn Job.join_other_kind(self, scale: Scale) {
 
 fn Job.trim(edit self) {
   @recode(@column.tally().trim())
-  @model.values = @model.values.filter(value => @model.count(value) > 0)
+  @model.replace_values(@model.values.filter(value => @model.count(value) > 0))
 }
 
 fn Job.lump_rare(edit self, min_count: Int, into: Int) {

@@ -16,7 +16,7 @@ fn check_job<T: Key + Copy + Owned>(low: T, medium: T, high: T, unused: T) {
   expect column.values() == [some(low), missing, some(high), some(medium), some(high)]
 
   column = column.tally().lump_rare(2, low).apply(column)
-  expect column.book() == Book<T>.new([low, high], :ordered, :open)
+  expect column.book() == Book<T>.new([low, high], :ordered, :closed)
   expect column.numbers() == [0, none, 1, 0, 1]
   expect column.values().map(value => value is none) == [false, true, false, false, false]
 }
