@@ -16,6 +16,7 @@
 5. Codes from different books are never compared or mixed without recoding.
 6. Trimming drops just the values that nobody used, and lumping merges just the rare ones. Neither turns an order around.
 7. Whatever I add to a trimmed or lumped book, it never ranks two of the old book's values the other way round.
+8. An ordered union reports no guess exactly when its books allow only one order, and swapping any one reported pair would still respect every book.
 
 ## Other rules
 - A union is open if any of its books is.

@@ -1,7 +1,12 @@
 part of codebook
 
-// `recodings[i]` takes data from the i-th of the books that were united to `book`.
-pub data Union<T: Key + Copy + Owned> { book: Book<T>, recodings: List<Recoding<T>> }
+// `recodings[i]` takes data from the i-th of the books that were united to `book`. `guesses` has
+// the rankings in `book` that the union chose for itself, from lowest to highest.
+pub data Union<T: Key + Copy + Owned> {
+  book: Book<T>,
+  recodings: List<Recoding<T>>,
+  guesses: List<Guess<T>>,
+}
 
 // Says that one of the books, given by its position, ranks `lower` below `higher`.
 pub data Ranking<T: Owned> { book: Int, lower: T, higher: T }
@@ -68,7 +73,9 @@ pub fn Book.unite(books: [Book<T>]) -> Union<T> fails MixedOrder | OrderConflict
 
   growth: Growth = if books.any(book => book.growth == :open) { :open } else { :closed }
   united = if is_ordered { merge_orders(books, growth) } else { collect_values(books, growth) }
-  Union { book: united, recodings: books.map(book => book.recoding_to(united)) }
+  recodings = books.map(book => book.recoding_to(united))
+  guesses = if is_ordered { united.find_guesses(recodings) } else { List<Guess<T>>() }
+  Union { book: united, recodings, guesses }
 }
 
 fn collect_values<T: Key + Copy + Owned>(books: [Book<T>], growth: Growth) -> Book<T> {

@@ -20,16 +20,27 @@ release_prints() {
   out/main | diff expected.txt -
 }
 
-# The example in README.md.
-sed -n '/^```stet$/,/^```$/p' "$package/README.md" | grep -v '^```' > src/main.stet
+# Prints the example in README.md that has the number $1, counting from 1.
+readme_example() {
+  awk -v wanted="$1" '/^```$/ { on = 0 } on; /^```stet$/ { on = ++seen == wanted }' "$package/README.md"
+}
+
+readme_example 1 > src/main.stet
 release_prints <<'END'
 ["low", "medium", "high"]
 high, ?, not high, not high, high, high
 END
 
+readme_example 2 > src/main.stet
+release_prints <<'END'
+low < high < medium
+guessed high < medium
+low < medium < high
+END
+
 # Every call, on types that the package's own proofs don't use.
 cat > src/main.stet <<'END'
-import local/codebook { Book, Column, Tally }
+import local/codebook { Book, Column, Guess, Tally }
 
 fn use_every_call<T: Key + Copy + Owned>(low: T, medium: T, high: T) -> Text {
   missing: T? = none
@@ -59,6 +70,7 @@ fn use_every_call<T: Key + Copy + Owned>(low: T, medium: T, high: T) -> Text {
     tally.count(high) == 2 and tally.book().values() == [low, medium, high],
     scale.size() == 3 and scale.has(low) and scale.code_of(low) is not none,
     scale.lump([medium], high).becomes(medium) == high,
+    Book.unite([growing, Book<T>.new([high], :ordered, :closed)]).guesses == [Guess { lower: low, higher: high }],
     scale.recoding_to(growing).table == [0, none, none],
   ]
 

@@ -24,7 +24,7 @@ test "a value that was lumped away from an ordered book is refused" {
 test "uniting with the original book puts a trimmed value back in its place" {
   trimmed = Column.encode(scale(), ["medium", "high", none, "high"]).tally().trim().target
   union = Book.unite([trimmed, scale()])
-  expect union.book == scale()
+  expect union.book == scale() and union.guesses.is_empty()
 }
 
 test "a book that loses no value stays open" {

@@ -1,6 +1,6 @@
 // Holds large jobs to a limit on their work. A test counts CPU time in steps, so the result doesn't
 // depend on the machine.
-import codebook { Book, Column, Order }
+import codebook { Book, Column, Guess, Order }
 import tasks
 
 // Enough that quadratic work is far over the limit, and linear work far under it.
@@ -79,6 +79,13 @@ test "a request can unite many books that share their top value" {
   books = List.filled_by(count, at => Book<Int>.new([at, count], :ordered, :closed))
   union = tasks.isolated(as_in_a_request, f: () => Book.unite(books))
   expect union.book.values() == numbers(0, count + 1)
+  expect union.guesses.size == count - 1
+}
+
+test "a request can find a guess between two values that many books have" {
+  books = List.filled_by(count, at => Book<Int>.new([at % 2], :ordered, :closed))
+  union = tasks.isolated(as_in_a_request, f: () => Book.unite(books))
+  expect union.guesses == [Guess { lower: 0, higher: 1 }]
 }
 
 // How many of the books have the same value at one level of their scales.

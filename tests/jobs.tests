@@ -104,6 +104,9 @@ fn Job.join(edit self, files: [File]) {
   }
 
   union = Book.unite(books)
+  guesses = if @model.order == :ordered { plain.guesses(values, lists) } else { [] }
+  expect union.guesses.map(guess => (guess.lower, guess.higher)) == guesses
+
   @column = Column.new(union.book)
   for at, column in columns { @column.append(union.recodings[at].apply(column)) }
 

@@ -1,5 +1,5 @@
 // Checks the package against plain lists, in worlds small enough to try in full or nearly so.
-import codebook { Book, Column, Order, OrderConflict }
+import codebook { Book, Column, Order, OrderConflict, Union }
 import ./plain
 
 type Answer = a | b | c | d | e
@@ -43,6 +43,27 @@ fn check_union(lists: [List<Int>], candidates: [List<Int>]) {
     expect keeps(values, list)
     expect union.recodings[at].table == list.map(value => values.find(value))
   }
+
+  check_guesses(union, lists)
+  orders = candidates.count(whole => {
+    whole.size == values.size and lists.all(list => keeps(whole, list))
+  })
+
+  expect union.guesses.is_empty() == (orders == 1)
+}
+
+// The guesses have to be the plain version's, and each has to be free to go the other way.
+fn check_guesses(union: Union<Int>, lists: [List<Int>]) {
+  values = union.book.values()
+  expect union.guesses.map(guess => (guess.lower, guess.higher)) == plain.guesses(values, lists)
+  for guess in union.guesses {
+    var swapped = copy values
+    swapped.swap(
+      values.find(guess.lower) else panic("it's lost"),
+      values.find(guess.higher) else panic("it's lost"),
+    )
+    expect lists.all(list => keeps(swapped, list))
+  }
 }
 
 test "every two scales of up to four values unite if they can" {
@@ -69,6 +90,7 @@ test "many scales that agree are united as the plain version does it" (drawn: Li
     drawn.map(ranks => plain.without_repeats(ranks.first_items(3).map(rank => Int(rank))).sorted())
   union = Book.unite(lists.map(list => Book<Int>.new(list, :ordered, :closed)))
   expect plain.ordered_union(lists) == copy union.book.values()
+  check_guesses(union, lists)
 }
 
 // It takes four to show that the values below another go book by book, and not as they appeared.

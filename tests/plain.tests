@@ -34,6 +34,13 @@ fn with_placed(placed: [Int], value: Int, lists: [List<Int>], above: [Int]) -> L
   longer + [value]
 }
 
+// Each pair of neighbors in an ordered union such that none of the lists holds both.
+pub fn guesses(united: [Int], lists: [List<Int>]) -> List<(Int, Int)> {
+  var pairs = List<(Int, Int)>()
+  for at in 1..united.size { pairs.push((united[at - 1], united[at])) }
+  pairs.filter(((lower, higher)) => not lists.any(list => list.has(lower) and list.has(higher)))
+}
+
 // Whether no other value lies between two of those that end up in a lump.
 pub fn are_neighbors(values: [Int], lumped: [Int], into: Int) -> Bool {
   runs = values.split_where(value => not lumped.has(value) and value != into)

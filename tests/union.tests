@@ -9,6 +9,10 @@ fn united(scales: [Str]) -> Text {
   Book.unite(scales.map(scale => book(scale))).book.values().join(" ")
 }
 
+fn guesses(scales: [Str]) -> List<Text> {
+  Book.unite(scales.map(scale => book(scale))).guesses.map(guess => "{guess.lower} {guess.higher}")
+}
+
 test "two files that number their values differently can be joined" {
   home = Column.encode(book("tea milk", :unordered), ["milk", none, "tea"])
   work = Column.encode(book("coffee milk tea", :unordered), ["tea", "coffee"])
@@ -39,6 +43,36 @@ test "the values below another are taken book by book, even if one of them appea
 
 test "a later book settles what the first two leave open" {
   expect united(["low high", "low medium", "medium high"]) == "low medium high"
+}
+
+test "a union reports its guess, until another book settles it" {
+  expect guesses(["low high", "low medium"]) == ["high medium"]
+  expect guesses(["low high", "low medium", "medium high"]).is_empty()
+}
+
+test "a ranking that follows from several books isn't a guess" {
+  expect united(["a b", "b c"]) == "a b c"
+  expect guesses(["a b", "b c"]).is_empty()
+}
+
+test "guesses are listed from lowest to highest" {
+  expect united(["a b", "c d", "e"]) == "a b c d e"
+  expect guesses(["a b", "c d", "e"]) == ["b c", "d e"]
+}
+
+test "ranking two values below a third doesn't settle their own order" {
+  expect guesses(["z", "b", "a z", "b z"]) == ["a b"]
+}
+
+test "an unordered union has no guesses, and nor has one with fewer than two values" {
+  expect Book.unite([book("red", :unordered), book("blue", :unordered)]).guesses.is_empty()
+  expect guesses([]).is_empty() and guesses([""]).is_empty() and guesses(["a", "", "a"]).is_empty()
+}
+
+test "a later union takes a guess as part of the book's order" {
+  guessed = Book.unite([book("low high"), book("low medium")]).book
+  expect Book.unite([guessed]).guesses.is_empty()
+  expect Book.unite([guessed, book("medium high")]) fails OrderConflict { .. }
 }
 
 test "two books that disagree are reported by one pair of values" {
