@@ -105,6 +105,82 @@ pub fn joined(first: Column<Text>, second: Column<Text>) -> Column<Text>? {
   both
 }
 
+// If an ordered union reports no guess, its order is the only one that its books allow.
+pub proof fn no_guess_means_one_order(books: [Book<Text>], other: Book<Text>) {
+  claim if Book.unite(books) returns union
+      and union.book.order == :ordered
+      and union.guesses.is_empty() {
+    allow(books, other) == (other.values() == union.book.values())
+  }
+
+  if Book.unite(books) returns union
+      and union.book.order == :ordered
+      and union.guesses.is_empty()
+      and allow(books, other) {
+    same_neighbors_same_order(union.book, other, union.book.size())
+  }
+}
+
+// Two books with the same values and the same neighbors agree on their first `count` values.
+proof fn same_neighbors_same_order(book: Book<Text>, other: Book<Text>, count: Int) {
+  require 0 <= count <= book.size() and keeps_neighbors(other, book)
+  require every value: Text { book.has(value) == other.has(value) }
+
+  claim count <= other.size() and every at in 0..count { other.values()[at] == book.values()[at] }
+  claim if count == book.size() { other.values() == book.values() }
+
+  if count > 0 {
+    same_neighbors_same_order(book, other, count - 1)
+    neighbors_chain(book, other, count - 1)
+    prove other.has(book.values()[count - 1])
+    prove count <= other.size()
+    prove book.has(other.values()[count - 1])
+    prove other.values()[count - 1] == book.values()[count - 1]
+  }
+
+  prove if count < other.size() { book.has(other.values()[count]) }
+}
+
+// Going from neighbor to neighbor, `other` has the value at `low` below all the later ones.
+proof fn neighbors_chain(book: Book<Text>, other: Book<Text>, low: Int) {
+  require 0 <= low < book.size() and keeps_neighbors(other, book)
+  decreases book.size() - low
+
+  claim every high in low + 1..book.size() {
+    other.lists_before(book.values()[low], book.values()[high])
+  }
+
+  if low + 1 < book.size() { neighbors_chain(book, other, low + 1) }
+}
+
+// If it does report one, swapping that pair gives a second order that they allow.
+pub fn with_guess_swapped(books: [Book<Text>], at: Int) -> Book<Text>? {
+  claim succeeds
+  claim if succeeds and Book.unite(books) returns union and union.guesses.get(at) is some(guess) {
+    result is some(swapped)
+      and allow(books, swapped)
+      and union.book.lists_before(guess.lower, guess.higher)
+      and swapped.lists_before(guess.higher, guess.lower)
+  }
+
+  union = Book.unite(books) catch _ { return none }
+  guess = try union.guesses.get(at)
+  var values = copy union.book.values()
+  values.swap(try values.find(guess.lower), try values.find(guess.higher))
+  other = Book<Text>.new(values, :ordered, :closed)
+
+  // The two are neighbors, so no other pair changes places.
+  prove every a: Text {
+    every b: Text {
+      if union.book.lists_before(a, b) and not (a == guess.lower and b == guess.higher) {
+        other.lists_before(a, b)
+      }
+    }
+  }
+
+  other
+}
+
 // Two books only count as the same if each number means the same value in both.
 pub proof fn same_books(a: Book<Text>, b: Book<Text>) {
   claim (a == b) == (a.values() == b.values() and a.order == b.order and a.growth == b.growth)
@@ -114,6 +190,16 @@ pub proof fn same_books(a: Book<Text>, b: Book<Text>) {
 pub proof fn rows_are_small(column: Column<Text>) {
   claim if column.book().size() <= 255 { column.row_size() == 1 }
   claim if column.book().size() <= 65_535 { column.row_size() <= 2 }
+}
+
+// Whether `whole` lists just the books' values, in an order that suits them all.
+pub spec fn allow(books: [Book<Text>], whole: Book<Text>) -> Bool {
+  whole.has_just_values_of(books) and every book in books { whole.respects(book) }
+}
+
+// Whether `other` has each two neighbors of the book the same way round.
+spec fn keeps_neighbors(other: Book<Text>, book: Book<Text>) -> Bool {
+  every at in 1..book.size() { other.lists_before(book.values()[at - 1], book.values()[at]) }
 }
 
 // Whether `later` ranks some two values the other way round from `earlier`.

@@ -68,13 +68,21 @@ pub fn Book.unite(books: [Book<T>]) -> Union<T> fails MixedOrder | OrderConflict
     }
   }
 
+  claim if succeeds {
+    if has_ordered {
+      result.book.has_guesses(result.guesses, books)
+    } else {
+      result.guesses.is_empty()
+    }
+  }
+
   is_ordered = books.any(book => book.order == :ordered)
   if is_ordered and books.any(book => book.order == :unordered) { fail MixedOrder {} }
 
   growth: Growth = if books.any(book => book.growth == :open) { :open } else { :closed }
   united = if is_ordered { merge_orders(books, growth) } else { collect_values(books, growth) }
   recodings = books.map(book => book.recoding_to(united))
-  guesses = if is_ordered { united.find_guesses(recodings) } else { List<Guess<T>>() }
+  guesses = if is_ordered { united.find_guesses(recodings, books) } else { List<Guess<T>>() }
   Union { book: united, recodings, guesses }
 }
 
