@@ -68,7 +68,7 @@ pub proof fn lumped_and_grown(book: Book<Text>, values: [Text], into: Text, grow
   }
 }
 
-// A value that's in both books wasn't lumped, so it's still in its place among the others.
+// A value that's in both books recodes to itself, so it's still in its place among the others.
 proof fn regrouped_and_grown(lumping: Recoding<Text>, into: Text, grown: Book<Text>) {
   require lumping.is_regrouping()
   require every value in lumping.source.values() {
@@ -76,10 +76,6 @@ proof fn regrouped_and_grown(lumping: Recoding<Text>, into: Text, grown: Book<Te
   }
 
   claim if grown.grew_from(lumping.target) { not contradicts(grown, lumping.source) }
-
-  prove every value in lumping.source.values() {
-    if lumping.target.has(value) { lumping.becomes(value) == value }
-  }
 }
 
 // Lumping only costs a book its order if some other value lies between two that are merged.
@@ -133,9 +129,7 @@ proof fn same_neighbors_same_order(book: Book<Text>, other: Book<Text>, count: I
     same_neighbors_same_order(book, other, count - 1)
     neighbors_chain(book, other, count - 1)
     prove other.has(book.values()[count - 1])
-    prove count <= other.size()
     prove book.has(other.values()[count - 1])
-    prove other.values()[count - 1] == book.values()[count - 1]
   }
 
   prove if count < other.size() { book.has(other.values()[count]) }

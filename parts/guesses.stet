@@ -17,7 +17,6 @@ fn Book.find_guesses(self, recodings: [Recoding<T>], _books: [Book<T>]) -> List<
   // For each number, whether some book has its value along with the one just below.
   var is_settled = List.filled(@size(), false)
   for book, recoding in recodings {
-    invariant is_settled.size == @size()
     invariant every number in 1..@size() {
       is_settled[number] == any done in 0..book { @is_settled_by(_books[done], number) }
     }
@@ -25,7 +24,6 @@ fn Book.find_guesses(self, recodings: [Recoding<T>], _books: [Book<T>]) -> List<
     proof settles_just_its_neighbors(recoding, _books[book], self)
     spec before = is_settled
     for at in 1..recoding.table.size {
-      invariant is_settled.size == @size()
       invariant every number in 1..@size() {
         is_settled[number]
           == (before[number] or any done in 1..at { recoding.steps_to(number, done) })
