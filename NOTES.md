@@ -12,21 +12,30 @@ None.
 6. Trimming drops just the values that nobody used, and lumping merges just the rare ones. Neither turns an order around.
 7. Whatever I add to a trimmed or lumped book, it never ranks two of the old book's values the other way round.
 8. An ordered union reports no guess exactly when its books allow only one order, and swapping any one reported pair would still respect every book.
+9. An off-scale value never ranks above, below or level with anything, and never causes an order conflict or a guess. So a book's order, in the rules above, is that of its on-scale values.
+10. A value that's in a book both before and after a union, trim or lump is off-scale in both or in neither, whatever I then add to the new book.
 
 ## Other rules
 - Floats aren't values. A value has to be usable as a Map's key, as a Decimal is.
-- A new value in an open, ordered book goes at the top.
+- Values are named as off-scale when a book is made. Naming one twice is harmless, and naming one that the book lacks fails as an unknown value.
+- Off-scale values keep their places in the list, and are coded, stored, counted, matched and trimmed like any other.
+- A new value in an open book is on-scale, and in an ordered one it goes at the top.
+- Two books are the same only if the same values are off-scale. In a recoding, the target says which are.
 - A grown book is a different book. The costs of adding values singly, of keeping many versions, and of comparing single codes of books that were built apart are accepted.
 - Failures hold the values at fault.
-- Ordered and unordered books can't be united.
+- Ordered and unordered books can't be united. Nor can books that have a value off-scale in one and on-scale in another. Those are checked in that sequence, and before any order conflict.
+- An ordered union has the order, guesses or conflict that its books would give without their off-scale values. It lists those after the scale, as they first appear.
 - A union's guess is part of the new book's order.
 - A union is open if any of its books is.
 - Where several ordered books put values below the same one, those of the earliest of them go first. So `z`, `b`, `a < z` and `b < z` unite as `a < b < z`.
-- An unordered union lists values as they first appear. The union of no books is empty, unordered and closed.
+- An unordered union lists values as they first appear, off-scale or not. The union of no books is empty, unordered and closed.
 - A conflict reports one circle of rankings, with at most one from each book, even if there are others.
-- Lumping values that aren't neighbors gives an unordered book.
+- Lumping gives up a book's order just if the lump is on-scale, and an on-scale value that's left out lies between two on-scale values that end up in it.
 - A lump may be a new value even in a closed book.
-- A lump takes the place of the first value that ends up in it. If the book already has the lump's value, its rows count toward the lump. If nothing is rare, no lump is added.
-- An unused value counts as rare, unless it's trimmed first.
+- If the book already has the lump's value, that stays on or off the scale. A new lump is off-scale if any value put in it is.
+- An on-scale lump takes the place of the first on-scale value that ends up in it, and an off-scale lump that of the first off-scale one. If the book already has the lump's value, its rows count toward the lump. If nothing is rare, no lump is added.
+- An unused value counts as rare, unless it's trimmed first. An off-scale value never does, but can be lumped by choosing it.
+- A book that loses an off-scale value to a trim or a lump is closed, even if it's unordered. It's accepted that a union with another open book reopens it without remembering what was lost.
 - Recoding never adds a value to its target, even an open one. A row whose value has no new code is refused.
 - Comparing a missing row gives no answer, even against another missing row.
+- Ranking gives no answer for a row with an off-scale value. For two single codes it fails, after their books have been checked, and names the left value if both are off-scale.
