@@ -10,11 +10,19 @@ import ./codebook { Book, Column, Recoding, Tally }
 // Any rows that a book accepts come back from what README.md says to save.
 pub fn saved_and_loaded(book: Book<Text>, rows: [Text?]) -> Column<Text> {
   claim succeeds == rows.all(row => book.accepts(row))
-  claim if succeeds { result.holds(rows) }
+  claim if succeeds {
+    result.holds(rows) and result.book().has_same_off_scale(book)
+  }
 
   column = Column.encode(book, rows)
   saved = column.book()
-  Column.from_numbers(Book<Text>.new(saved.values(), saved.order, saved.growth), column.numbers())
+  loaded = Book<Text>.new_with_off_scale(
+    saved.values(),
+    saved.order,
+    saved.growth,
+    saved.off_scale_values(),
+  )
+  Column.from_numbers(loaded, column.numbers())
 }
 
 // A column can always be trimmed. It loses no answer, and its book is left with no unused value.
@@ -177,7 +185,11 @@ pub fn with_guess_swapped(books: [Book<Text>], at: Int) -> Book<Text>? {
 
 // Two books only count as the same if each number means the same value in both.
 pub proof fn same_books(a: Book<Text>, b: Book<Text>) {
-  claim (a == b) == (a.values() == b.values() and a.order == b.order and a.growth == b.growth)
+  claim (a == b)
+    == (a.values() == b.values()
+      and a.order == b.order
+      and a.growth == b.growth
+      and a.has_same_off_scale(b))
 }
 
 // However a column was made, its rows are no wider than its book needs.

@@ -11,19 +11,26 @@ pub type Growth = open | closed
 pub type Book<T: Key + Copy + Owned> {
   listed: Frozen<List<T>>,
   numbers: Frozen<Map<T, Int>>,
+  marked: Frozen<Set<Int>>,  // The numbers of the off-scale values.
   pub readonly order: Order,
   pub readonly growth: Growth,
 }
   claim are_numbered(@listed.value, @numbers.value)
+  claim every number in @marked.value { 0 <= number < @listed.size }
 
 // What makes two books the same. The map is left out, since it follows from the list.
 //
 // `==` on a bare Frozen list reads all of it, but on a record it sees at once that the list is
 // shared. That keeps comparing two codes cheap, however large their book is.
-data Identity<T: Owned> { order: Order, growth: Growth, listed: Frozen<List<T>> }
+data Identity<T: Owned> {
+  order: Order,
+  growth: Growth,
+  listed: Frozen<List<T>>,
+  marked: Frozen<Set<Int>>,
+}
 
 fn Book.identity(self) -> Identity<T> {
-  Identity { order: @order, growth: @growth, listed: @listed }
+  Identity { order: @order, growth: @growth, listed: @listed, marked: @marked }
 }
 
 Book<T> is Equal {
@@ -50,7 +57,7 @@ pub fn Book.new(values: [T], order: Order, growth: Growth) -> Book<T> fails Repe
   }
 
   claim if succeeds { result.values() == values and result.order == order }
-  claim if succeeds { result.growth == growth }
+  claim if succeeds { result.growth == growth and result.is_all_on_scale() }
 
   var draft = Draft<T>.empty(order, growth)
   for at, value in values {
@@ -61,6 +68,37 @@ pub fn Book.new(values: [T], order: Order, growth: Growth) -> Book<T> fails Repe
   }
 
   draft.book()
+}
+
+// Makes a book in which some of the values, such as "refused", are off-scale. They have codes like
+// the others, but no rank. This is apart from `new` so that its callers have no new failure to
+// handle.
+pub fn Book.new_with_off_scale(values: [T], order: Order, growth: Growth, off_scale: [T]) -> Book<T>
+    fails RepeatedValue<T> | UnknownValue<T> {
+  claim succeeds
+    == (values.all_distinct(value => value) and off_scale.all(value => values.has(value)))
+  claim (fails RepeatedValue) == not values.all_distinct(value => value)
+  claim if fails RepeatedValue(repeated) {
+    any at, value in values { value == repeated.value and values[..at].has(value) }
+  }
+
+  claim if fails UnknownValue(unknown) {
+    off_scale.has(unknown.value) and not values.has(unknown.value)
+  }
+
+  claim if succeeds { result.values() == values and result.order == order }
+  claim if succeeds { result.growth == growth }
+  claim if succeeds {
+    every value: T { result.is_off_scale(value) == off_scale.has(value) }
+  }
+
+  book = Book<T>.new(values, order, growth)
+  var marked = Set<Int>()
+  for value in off_scale {
+    marked.add(book.number_of(value) else fail UnknownValue<T> { value })
+  }
+
+  Book { ..book, marked: Frozen.of(marked) }
 }
 
 pub fn Book.empty(order: Order, growth: Growth) -> Book<T> {
@@ -80,8 +118,23 @@ pub fn Book.has(self, value: T) -> Bool {
   @numbers.has(value)
 }
 
-// Gives a new value the next code, which in an ordered book ranks it highest. A value that's
-// already there changes nothing, even in a closed book.
+// This is false for a value that the book lacks.
+pub fn Book.is_off_scale(self, value: T) -> Bool {
+  claim if result { @has(value) }
+
+  // Testing the set first saves most books from looking the value up.
+  not @marked.is_empty() and @number_of(value) is some(number) and @marked.has(number)
+}
+
+// The off-scale values, in the order of their codes.
+pub fn Book.off_scale_values(self) -> List<T> {
+  claim result == @values().filter(value => @is_off_scale(value))
+
+  @values().filter(value => @is_off_scale(value))
+}
+
+// Gives a new value the next code. It's on-scale, so in an ordered book it ranks highest. A value
+// that's already there changes nothing, even in a closed book.
 pub fn Book.add(edit self, value: T) fails UnknownValue<T> {
   claim fails == (@growth == :closed and not (old self).has(value))
   claim if fails unknown { unknown.value == value }
@@ -92,7 +145,7 @@ pub fn Book.add(edit self, value: T) fails UnknownValue<T> {
       (old self).values() + [value]
     }
 
-  claim @order == old @order and @growth == old @growth
+  claim @order == old @order and @growth == old @growth and @has_same_off_scale(old self)
 
   if @has(value) { return }
   if @growth == :closed { fail UnknownValue<T> { value } }
@@ -106,4 +159,12 @@ fn Book.number_of(self, value: T) -> Int? {
   claim if result is some(number) { 0 <= number < @size() and @values()[number] == value }
 
   try @numbers.get(value)
+}
+
+pub spec fn Book.is_all_on_scale(self) -> Bool {
+  every value: T { not @is_off_scale(value) }
+}
+
+pub spec fn Book.has_same_off_scale(self, other: Book<T>) -> Bool {
+  every value: T { @is_off_scale(value) == other.is_off_scale(value) }
 }

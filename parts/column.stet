@@ -182,10 +182,12 @@ pub spec fn Book.accepts(self, value: T?) -> Bool {
   if value is some(present) { @growth == :open or @values().has(present) } else { true }
 }
 
-// Whether this is the earlier book, apart from values that were added at its end if it's open.
+// Whether this is the earlier book, apart from on-scale values that were added at its end if it's
+// open.
 pub spec fn Book.grew_from(self, earlier: Book<T>) -> Bool {
   @order == earlier.order
     and @growth == earlier.growth
+    and @has_same_off_scale(earlier)
     and earlier.values().is_prefix_of(@values())
     and (@growth == :open or @size() == earlier.size())
 }

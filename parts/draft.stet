@@ -5,10 +5,12 @@ part of codebook
 type Draft<T: Key + Copy + Owned> {
   listed: List<T>,
   numbers: Map<T, Int>,
+  marked: Set<Int>,
   order: Order,
   growth: Growth,
 }
   claim are_numbered(@listed, @numbers)
+  claim every number in @marked { 0 <= number < @listed.size }
 
 // Whether the map has just the list's values, each with its position.
 spec fn are_numbered<T: Key + Copy + Owned>(listed: [T], numbers: Map<T, Int>) -> Bool {
@@ -18,15 +20,27 @@ spec fn are_numbered<T: Key + Copy + Owned>(listed: [T], numbers: Map<T, Int>) -
 }
 
 fn Draft.empty(order: Order, growth: Growth) -> Draft<T> {
-  Draft { listed: List<T>(), numbers: Map<T, Int>(), order, growth }
+  Draft { listed: List<T>(), numbers: Map<T, Int>(), marked: Set<Int>(), order, growth }
 }
 
 fn Book.draft(self) -> Draft<T> {
-  Draft { listed: @listed.value, numbers: @numbers.value, order: @order, growth: @growth }
+  Draft {
+    listed: @listed.value,
+    numbers: @numbers.value,
+    marked: @marked.value,
+    order: @order,
+    growth: @growth,
+  }
 }
 
 fn Draft.book(take self) -> Book<T> {
-  Book { listed: Frozen.of(@listed), numbers: Frozen.of(@numbers), order: @order, growth: @growth }
+  Book {
+    listed: Frozen.of(@listed),
+    numbers: Frozen.of(@numbers),
+    marked: Frozen.of(@marked),
+    order: @order,
+    growth: @growth,
+  }
 }
 
 // Gives a new value the next number, even if the book is to be closed.
