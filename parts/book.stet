@@ -161,6 +161,8 @@ fn Book.number_of(self, value: T) -> Int? {
   try @numbers.get(value)
 }
 
+fn Book.is_marked(self, number: Int) -> Bool { not @marked.is_empty() and @marked.has(number) }
+
 pub spec fn Book.is_all_on_scale(self) -> Bool {
   every value: T { not @is_off_scale(value) }
 }

@@ -9,6 +9,7 @@ pub type Comparison = lower | same | higher
 
 pub data DifferentBooks {}
 pub data NoOrder {}
+pub data OffScaleValue<T: Owned> { value: T }
 
 pub DifferentBooks is Shown {
   fn text(self) -> Text {
@@ -18,6 +19,10 @@ pub DifferentBooks is Shown {
 
 pub NoOrder is Shown {
   fn text(self) -> Text { "the code book has no order" }
+}
+
+pub OffScaleValue<T: Shown + Owned> is Shown {
+  fn text(self) -> Text { "{@value} is off the scale, so it has no rank" }
 }
 
 pub fn Book.code_of(self, value: T) -> Code<T>? {
@@ -54,15 +59,32 @@ pub fn Code.matches(self, other: Code<T>) -> Bool fails DifferentBooks {
   @position == other.position
 }
 
-// Says how this code's value ranks against the other's.
-pub fn Code.compare(self, other: Code<T>) -> Comparison fails DifferentBooks | NoOrder {
-  claim succeeds == (@book() == other.book() and @book().order == :ordered)
+// Says how this code's value ranks against the other's. An off-scale value is refused, even against
+// itself.
+pub fn Code.compare(self, other: Code<T>) -> Comparison
+    fails DifferentBooks | NoOrder | OffScaleValue<T> {
+  spec is_comparable = @book() == other.book() and @book().order == :ordered
+
+  claim succeeds
+    == (is_comparable and @book().is_on_scale(@value()) and @book().is_on_scale(other.value()))
   claim (fails DifferentBooks) == (@book() != other.book())
+  claim if fails NoOrder { @book().order == :unordered }
+  claim if fails OffScaleValue(off) {
+    is_comparable
+      and off.value == if @book().is_off_scale(@value()) { @value() } else { other.value() }
+  }
+
   claim if succeeds { @book().ranks_as(@value(), other.value(), result) }
 
   @owner.check_same(other.owner)
   @owner.check_ordered()
+  @check_on_scale()
+  other.check_on_scale()
   compare_numbers(@position, other.position)
+}
+
+fn Code.check_on_scale(self) fails OffScaleValue<T> {
+  if @owner.is_marked(@position) { fail OffScaleValue<T> { value: @value() } }
 }
 
 fn Book.check_same(self, other: Book<T>) fails DifferentBooks {
@@ -82,10 +104,17 @@ pub spec fn Book.lists_before(self, first: T, second: T) -> Bool {
   @numbers.get(first) is some(a) and @numbers.get(second) is some(b) and a < b
 }
 
+pub spec fn Book.is_on_scale(self, value: T) -> Bool { @has(value) and not @is_off_scale(value) }
+
+// Whether both values are on the book's scale, and it lists the first before the second.
+pub spec fn Book.ranks_below(self, lower: T, higher: T) -> Bool {
+  @lists_before(lower, higher) and not @is_off_scale(lower) and not @is_off_scale(higher)
+}
+
 pub spec fn Book.ranks_as(self, a: T, b: T, comparison: Comparison) -> Bool {
   match comparison {
-    :lower => @lists_before(a, b)
-    :same => a == b
-    :higher => @lists_before(b, a)
+    :lower => @ranks_below(a, b)
+    :same => a == b and @is_on_scale(a)
+    :higher => @ranks_below(b, a)
   }
 }

@@ -55,7 +55,7 @@ pub fn Column.matches(self, other: Column<T>) -> List<Bool?> fails DifferentBook
 }
 
 // Says for each row how this column's value ranks against the other's. It's none where either is
-// missing.
+// missing or off-scale.
 pub fn Column.compare(self, other: Column<T>) -> List<Comparison?>
     fails DifferentBooks | DifferentSizes | NoOrder {
   claim succeeds
@@ -68,7 +68,10 @@ pub fn Column.compare(self, other: Column<T>) -> List<Comparison?>
   claim if fails NoOrder { @book().order == :unordered }
   claim if succeeds {
     result.size == @size() and every row, answer in result {
-      if @value(row) is some(a) and other.value(row) is some(b) {
+      if @value(row) is some(a)
+          and other.value(row) is some(b)
+          and @book().is_on_scale(a)
+          and @book().is_on_scale(b) {
         answer is some(comparison) and @book().ranks_as(a, b, comparison)
       } else {
         answer is none
@@ -78,7 +81,15 @@ pub fn Column.compare(self, other: Column<T>) -> List<Comparison?>
 
   @check_lined_up(other)
   @owner.check_ordered()
-  List.filled_by(@size(), row => compare_numbers(try @rows.get(row), try other.rows.get(row)))
+  List.filled_by(@size(), row => compare_numbers(try @rank(row), try other.rank(row)))
+}
+
+// A row's number, or none if its value is missing or off-scale.
+fn Column.rank(self, row: Int) -> Int? {
+  require 0 <= row < @size()
+
+  number = try @rows.get(row)
+  if @owner.is_marked(number) { none } else { number }
 }
 
 fn Column.check_lined_up(self, other: Column<T>) fails DifferentBooks | DifferentSizes {

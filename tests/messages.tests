@@ -1,5 +1,5 @@
 import codebook { DifferentBooks, DifferentSizes, DroppedValue, MixedOrder, NoOrder }
-import codebook { RepeatedValue, UnknownNumber, UnknownValue }
+import codebook { OffScaleValue, RepeatedValue, UnknownNumber, UnknownValue }
 
 test "each refusal says what's wrong" {
   value: Text = "tea"
@@ -12,5 +12,6 @@ test "each refusal says what's wrong" {
   expect "{DifferentBooks {}}"
     == "the codes belong to different code books, and have to be recoded first"
   expect "{NoOrder {}}" == "the code book has no order"
+  expect "{OffScaleValue { value }}" == "tea is off the scale, so it has no rank"
   expect "{MixedOrder {}}" == "an ordered code book can't be united with an unordered one"
 }

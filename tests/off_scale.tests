@@ -1,5 +1,8 @@
 // Books with values that are off the scale.
-import codebook { Book, Column, DifferentBooks, Order, RepeatedValue, UnknownValue }
+import codebook {
+  Book, Code, Column, DifferentBooks, DifferentSizes, NoOrder, OffScaleValue, Order,
+}
+import codebook { RepeatedValue, UnknownValue }
 import ./starred { book }
 
 test "an off-scale value keeps its place, and has a code like any other" {
@@ -65,4 +68,43 @@ test "a column is saved with its list of off-scale values" {
     saved.off_scale_values(),
   )
   expect Column.from_numbers(loaded, column.numbers()).matches(column) == [true, true, none]
+}
+
+fn code(survey: Book<Text>, value: Str) -> Code<Text> {
+  survey.code_of(value) else panic("the test lists the value")
+}
+
+test "on-scale values rank by their codes, across an off-scale one" {
+  survey = Column.encode(book("low refused* high", :ordered, :open), ["extreme"]).book()
+  expect code(survey, "extreme").compare(code(survey, "high")) == :higher
+  expect code(survey, "low").compare(code(survey, "high")) == :lower
+}
+
+test "an off-scale row is matched and counted, but not ranked" {
+  survey = book("low high refused*")
+  first = Column.encode(survey, ["low", "refused", "refused", none, "high"])
+  second = Column.encode(survey, ["high", "low", "refused", "low", "high"])
+  expect first.compare(second) == [:lower, none, none, none, :same]
+  expect second.compare(first) == [:higher, none, none, none, :same]
+  expect first.matches(second) == [false, false, true, none, true]
+  expect first.tally().count("refused") == 2
+}
+
+test "ranking an off-scale code fails, naming the left one if both are" {
+  survey = book("low high refused* unsure*")
+  (left, right) =
+    each(("high", "refused"), ("refused", "high"), ("refused", "refused"), ("refused", "unsure"))
+  expect code(survey, left).compare(code(survey, right)) fails OffScaleValue { value: "refused" }
+  expect code(survey, left).matches(code(survey, right)) == (left == right)
+}
+
+test "the other reasons not to rank come first" {
+  ordered = book("refused*")
+  unordered = book("refused*", :unordered)
+  expect code(ordered, "refused").compare(code(unordered, "refused")) fails DifferentBooks {}
+  expect code(unordered, "refused").compare(code(unordered, "refused")) fails NoOrder {}
+
+  column = Column.encode(unordered, ["refused"])
+  expect column.compare(Column.new(unordered)) fails DifferentSizes { left: 1, right: 0 }
+  expect column.compare(column) fails NoOrder {}
 }
