@@ -9,28 +9,27 @@ pub type Growth = open | closed
 // A list of distinct values, each of which has its position as its code number. The contents are
 // shared, so a column or a code can carry its book without copying it.
 pub type Book<T: Key + Copy + Owned> {
-  listed: Frozen<List<T>>,
+  listing: Frozen<Listing<T>>,
   numbers: Frozen<Map<T, Int>>,
-  marked: Frozen<Set<Int>>,  // The numbers of the off-scale values.
   pub readonly order: Order,
   pub readonly growth: Growth,
 }
-  claim are_numbered(@listed.value, @numbers.value)
-  claim every number in @marked.value { 0 <= number < @listed.size }
+  claim are_numbered(@listing.values, @numbers.value)
+  claim are_marks(@listing.marks, @listing.values.size)
+
+// `marks` says for each number whether its value is off-scale, and ends at the last one that is.
+// It's shared along with the values, since a third pointer in a book, or a Set, makes comparing
+// single codes several times slower.
+data Listing<T: Owned> { values: List<T>, marks: List<Bool> }
 
 // What makes two books the same. The map is left out, since it follows from the list.
 //
-// `==` on a bare Frozen list reads all of it, but on a record it sees at once that the list is
+// `==` on a bare Frozen value reads all of it, but on a record it sees at once that the value is
 // shared. That keeps comparing two codes cheap, however large their book is.
-data Identity<T: Owned> {
-  order: Order,
-  growth: Growth,
-  listed: Frozen<List<T>>,
-  marked: Frozen<Set<Int>>,
-}
+data Identity<T: Owned> { order: Order, growth: Growth, listing: Frozen<Listing<T>> }
 
 fn Book.identity(self) -> Identity<T> {
-  Identity { order: @order, growth: @growth, listed: @listed, marked: @marked }
+  Identity { order: @order, growth: @growth, listing: @listing }
 }
 
 Book<T> is Equal {
@@ -92,13 +91,13 @@ pub fn Book.new_with_off_scale(values: [T], order: Order, growth: Growth, off_sc
     every value: T { result.is_off_scale(value) == off_scale.has(value) }
   }
 
-  book = Book<T>.new(values, order, growth)
-  var marked = Set<Int>()
+  var draft = Book<T>.new(values, order, growth).draft()
   for value in off_scale {
-    marked.add(book.number_of(value) else fail UnknownValue<T> { value })
+    if not draft.numbers.has(value) { fail UnknownValue<T> { value } }
+    draft.mark(value)
   }
 
-  Book { ..book, marked: Frozen.of(marked) }
+  draft.book()
 }
 
 pub fn Book.empty(order: Order, growth: Growth) -> Book<T> {
@@ -107,10 +106,10 @@ pub fn Book.empty(order: Order, growth: Growth) -> Book<T> {
   Draft<T>.empty(order, growth).book()
 }
 
-pub fn Book.size(self) -> Size { @listed.size }
+pub fn Book.size(self) -> Size { @listing.values.size }
 
 // The values, in the order of their codes.
-pub fn Book.values(self) -> [T] { @listed.value }
+pub fn Book.values(self) -> [T] { @listing.values }
 
 pub fn Book.has(self, value: T) -> Bool {
   claim result == @values().has(value)
@@ -122,8 +121,8 @@ pub fn Book.has(self, value: T) -> Bool {
 pub fn Book.is_off_scale(self, value: T) -> Bool {
   claim if result { @has(value) }
 
-  // Testing the set first saves most books from looking the value up.
-  not @marked.is_empty() and @number_of(value) is some(number) and @marked.has(number)
+  // The first test saves most books from looking the value up.
+  @has_marks() and @number_of(value) is some(number) and @is_marked(number)
 }
 
 // The off-scale values, in the order of their codes.
@@ -151,7 +150,7 @@ pub fn Book.add(edit self, value: T) fails UnknownValue<T> {
   if @growth == :closed { fail UnknownValue<T> { value } }
   number = @size()
   @numbers.edit_value(numbers => { numbers[value] = number })
-  @listed.edit_value(listed => listed.push(value))
+  @listing.edit_value(listing => listing.values.push(value))
 }
 
 fn Book.number_of(self, value: T) -> Int? {
@@ -161,7 +160,9 @@ fn Book.number_of(self, value: T) -> Int? {
   try @numbers.get(value)
 }
 
-fn Book.is_marked(self, number: Int) -> Bool { not @marked.is_empty() and @marked.has(number) }
+fn Book.has_marks(self) -> Bool { not @listing.marks.is_empty() }
+
+fn Book.is_marked(self, number: Int) -> Bool { @listing.marks.get(number) == true }
 
 pub spec fn Book.is_all_on_scale(self) -> Bool {
   every value: T { not @is_off_scale(value) }

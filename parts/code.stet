@@ -78,13 +78,12 @@ pub fn Code.compare(self, other: Code<T>) -> Comparison
 
   @owner.check_same(other.owner)
   @owner.check_ordered()
-  @check_on_scale()
-  other.check_on_scale()
-  compare_numbers(@position, other.position)
-}
+  if @owner.has_marks() {
+    @owner.check_on_scale(@position)
+    @owner.check_on_scale(other.position)
+  }
 
-fn Code.check_on_scale(self) fails OffScaleValue<T> {
-  if @owner.is_marked(@position) { fail OffScaleValue<T> { value: @value() } }
+  compare_numbers(@position, other.position)
 }
 
 fn Book.check_same(self, other: Book<T>) fails DifferentBooks {
@@ -93,6 +92,10 @@ fn Book.check_same(self, other: Book<T>) fails DifferentBooks {
 
 fn Book.check_ordered(self) fails NoOrder {
   if @order == :unordered { fail NoOrder {} }
+}
+
+fn Book.check_on_scale(self, number: Int) fails OffScaleValue<T> {
+  if @is_marked(number) { fail OffScaleValue<T> { value: @values()[number] } }
 }
 
 fn compare_numbers(a: Int, b: Int) -> Comparison {

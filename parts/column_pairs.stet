@@ -81,15 +81,13 @@ pub fn Column.compare(self, other: Column<T>) -> List<Comparison?>
 
   @check_lined_up(other)
   @owner.check_ordered()
-  List.filled_by(@size(), row => compare_numbers(try @rank(row), try other.rank(row)))
-}
-
-// A row's number, or none if its value is missing or off-scale.
-fn Column.rank(self, row: Int) -> Int? {
-  require 0 <= row < @size()
-
-  number = try @rows.get(row)
-  if @owner.is_marked(number) { none } else { number }
+  has_marks = @owner.has_marks()
+  List.filled_by(@size(), row => {
+    left = try @rows.get(row)
+    right = try other.rows.get(row)
+    if has_marks and (@owner.is_marked(left) or @owner.is_marked(right)) { return none }
+    compare_numbers(left, right)
+  })
 }
 
 fn Column.check_lined_up(self, other: Column<T>) fails DifferentBooks | DifferentSizes {

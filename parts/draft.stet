@@ -5,12 +5,12 @@ part of codebook
 type Draft<T: Key + Copy + Owned> {
   listed: List<T>,
   numbers: Map<T, Int>,
-  marked: Set<Int>,
+  marks: List<Bool>,
   order: Order,
   growth: Growth,
 }
   claim are_numbered(@listed, @numbers)
-  claim every number in @marked { 0 <= number < @listed.size }
+  claim are_marks(@marks, @listed.size)
 
 // Whether the map has just the list's values, each with its position.
 spec fn are_numbered<T: Key + Copy + Owned>(listed: [T], numbers: Map<T, Int>) -> Bool {
@@ -19,15 +19,20 @@ spec fn are_numbered<T: Key + Copy + Owned>(listed: [T], numbers: Map<T, Int>) -
     and every value, number in numbers { 0 <= number < listed.size and listed[number] == value }
 }
 
+// Whether the marks end with a true one, if there are any, and go no further than the book.
+spec fn are_marks(marks: [Bool], size: Int) -> Bool {
+  marks.size <= size and (marks.size == 0 or marks[marks.size - 1])
+}
+
 fn Draft.empty(order: Order, growth: Growth) -> Draft<T> {
-  Draft { listed: List<T>(), numbers: Map<T, Int>(), marked: Set<Int>(), order, growth }
+  Draft { listed: List<T>(), numbers: Map<T, Int>(), marks: List<Bool>(), order, growth }
 }
 
 fn Book.draft(self) -> Draft<T> {
   Draft {
-    listed: @listed.value,
+    listed: @listing.values,
     numbers: @numbers.value,
-    marked: @marked.value,
+    marks: @listing.marks,
     order: @order,
     growth: @growth,
   }
@@ -35,9 +40,8 @@ fn Book.draft(self) -> Draft<T> {
 
 fn Draft.book(take self) -> Book<T> {
   Book {
-    listed: Frozen.of(@listed),
+    listing: Frozen.of(Listing { values: @listed, marks: @marks }),
     numbers: Frozen.of(@numbers),
-    marked: Frozen.of(@marked),
     order: @order,
     growth: @growth,
   }
@@ -51,6 +55,19 @@ fn Draft.include(edit self, value: T) {
   if @numbers.has(value) { return }
   @numbers[value] = @listed.size
   @listed.push(value)
+}
+
+// Takes one of the draft's values off the scale.
+fn Draft.mark(edit self, value: T) {
+  proved require @book().has(value)
+  claim identical(self, Draft { ..old self, marks: @marks })
+  claim every each: T {
+    @book().is_off_scale(each) == ((old self).book().is_off_scale(each) or each == value)
+  }
+
+  number = @numbers[value]
+  @marks.grow_to(number + 1, false)
+  @marks[number] = true
 }
 
 // Closes an ordered book that lacks a value of the one it was made from. Left open, it would take

@@ -82,7 +82,7 @@ refused private-field 'recoding.target = book'
 refused private-field 'recoding.table = []'
 
 # Giving a book an order, a closed one a value, or an off-scale value a rank.
-refused private-field 'book.marked = Frozen.of(Set<Int>())'
+refused private-field 'book.listing = left.book().listing'
 refused private-field 'book.order = :ordered'
 refused private-field 'book.growth = :open'
 refused not-public '_ = book.draft()'
