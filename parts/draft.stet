@@ -70,12 +70,14 @@ fn Draft.mark(edit self, value: T) {
   @marks[number] = true
 }
 
-// Closes an ordered book that lacks a value of the one it was made from. Left open, it would take
-// that value back at the top, above those that it used to rank below.
+// Closes a book that lacks a value of the one it was made from, if taking that value back would
+// change its meaning. An ordered book would put it at the top, above those that it used to rank
+// below, and any book would put an off-scale value on the scale.
 fn Draft.close_if_lacking(edit self, source: Book<T>) {
-  if @order == :ordered
-      and @growth == :open
-      and source.values().any(value => not @numbers.has(value)) {
+  if @growth == :open
+      and source.values().any(
+        value => (@order == :ordered or source.is_off_scale(value)) and not @numbers.has(value)
+      ) {
     @growth = :closed
   }
 }

@@ -48,12 +48,15 @@ pub fn Tally.add(edit self, column: Column<T>) fails DifferentBooks {
   }
 }
 
-// Makes a book without the values that no row uses. The rest stay in their order. An ordered book
-// that loses a value is closed.
+// Makes a book without the values that no row uses. The rest stay in their order. A book is closed
+// if it loses an off-scale value, or is ordered and loses any.
 pub fn Tally.trim(self) -> Recoding<T> {
   claim result.source == @book() and result.lumps_nothing() and result.keeps_order()
   claim result.target.order == @book().order and result.closes_as_needed()
   claim every value: T { result.target.has(value) == (@count(value) > 0) }
+  claim every value: T {
+    result.target.is_off_scale(value) == (@count(value) > 0 and @book().is_off_scale(value))
+  }
 
   var target = Draft<T>.empty(@owner.order, @owner.growth)
   for number, value in @owner.values() {
@@ -69,7 +72,10 @@ pub fn Tally.trim(self) -> Recoding<T> {
       }
     }
 
-    if @counts[number] > 0 { target.include(value) }
+    if @counts[number] > 0 {
+      target.include(value)
+      if @owner.is_marked(number) { target.mark(value) }
+    }
   }
 
   target.close_if_lacking(@owner)

@@ -1,5 +1,6 @@
 // When trimming and lumping close a book.
 import codebook { Book, Column, UnknownValue }
+import ./starred
 
 fn scale() -> Book<Text> { Book<Text>.new(["low", "medium", "high"], :ordered, :open) }
 
@@ -66,4 +67,18 @@ test "an unordered book takes a trimmed value back" {
   expect book == Book<Text>.new(["blue"], :unordered, :open)
   book.add("red")
   expect book.code_of("red")?.number() == 1
+}
+
+test "a trimmed book keeps its used off-scale values off the scale, and stays open" {
+  colors = starred.book("red green refused*", :unordered, :open)
+  trimming = Column.encode(colors, ["red", "refused"]).tally().trim()
+  expect trimming.target == starred.book("red refused*", :unordered, :open)
+  expect trimming.table == [0, none, 1]
+}
+
+test "trimming an off-scale value closes even an unordered book" {
+  colors = starred.book("red green refused*", :unordered, :open)
+  trimmed = Column.encode(colors, ["red", "green"]).tally().trim().target
+  expect trimmed == starred.book("red green", :unordered, :closed)
+  expect Column.encode(trimmed, ["refused"]) fails UnknownValue { value: "refused" }
 }
