@@ -1,4 +1,5 @@
 import codebook { Book, Column, UnknownValue }
+import ./starred { book }
 
 fn drinks(values: [Text?]) -> Column<Text> {
   Column.encode(Book<Text>.empty(:unordered, :open), values)
@@ -43,4 +44,58 @@ test "lumping values that lie on both sides of another gives up the order" {
 
 test "a value that isn't in the book can't be lumped" {
   expect sizes().lump(["S", "XXS"], "small") fails UnknownValue { value: "XXS" }
+}
+
+fn survey() -> Book<Text> { book("low unsure* medium high refused*", :ordered, :open) }
+
+fn answers() -> Column<Text> {
+  Column.encode(survey(), ["low", "medium", "high", "high", "unsure"])
+}
+
+test "an off-scale value is never lumped for being rare, and doesn't part its neighbors" {
+  lumping = answers().tally().lump_rare(2, "not high")
+  expect lumping.target
+    == Book<Text>.new_with_off_scale(["not high", "unsure", "high", "refused"], :ordered, :closed, [
+      "unsure", "refused",
+    ])
+  expect lumping.table == [0, 1, 0, 2, 3]
+}
+
+test "rare values can be lumped into an off-scale one, which stays in its place" {
+  lumping = answers().tally().lump_rare(2, "refused")
+  expect lumping.target == book("unsure* high refused*") and lumping.table == [2, 0, 2, 1, 2]
+}
+
+test "off-scale values can be lumped by choosing them" {
+  lumping = survey().lump(["unsure", "refused"], "no answer")
+  expect lumping.target
+    == Book<Text>.new_with_off_scale(["low", "no answer", "medium", "high"], :ordered, :closed, [
+      "no answer",
+    ])
+  expect lumping.table == [0, 1, 2, 3, 1]
+}
+
+test "a value on the scale stays there, in its place, when it takes in an off-scale one" {
+  lumping = survey().lump(["unsure"], "high")
+  expect lumping.target == book("low medium high refused*") and lumping.table == [0, 2, 1, 2, 3]
+}
+
+test "a new lump is off-scale if any of its values is, and takes the first such one's place" {
+  lumping = survey().lump(["low", "refused"], "other")
+  expect lumping.target == book("unsure* medium high other*") and lumping.table == [3, 0, 1, 2, 3]
+}
+
+test "lumping both ends of the scale gives up the order only if the lump is on-scale" {
+  ends = survey().lump(["low", "high"], "ends")
+  expect ends.target == book("ends unsure* medium refused*", :unordered, :open)
+  expect ends.table == [0, 1, 2, 0, 3]
+
+  refused = survey().lump(["low", "high"], "refused")
+  expect refused.target == book("unsure* medium refused*") and refused.table == [2, 0, 1, 2, 2]
+}
+
+test "lumping an off-scale value away closes even an unordered book" {
+  colors = book("red green refused*", :unordered, :open)
+  expect colors.lump(["refused"], "red").target == book("red green", :unordered, :closed)
+  expect colors.lump(["red"], "refused").target == book("green refused*", :unordered, :open)
 }
