@@ -11,6 +11,7 @@ part parts/recoding
 part parts/tally
 part parts/lump
 part parts/union
+part parts/off_scale
 part parts/guesses
 part parts/merge
 part proofs/merge

@@ -1,11 +1,11 @@
 part of codebook
 
-// Two neighbors in an ordered union, such that none of the books that were united has both.
+// Two neighbors on an ordered union's scale, such that none of the books that were united has both.
 pub data Guess<T: Owned> { lower: T, higher: T }
 
 // The recodings lead to this book from those that were united. It respects them all, so any of them
-// that has two of its neighbors has them as neighbors too. One pass over the tables finds those.
-// `_books` is only for the proof.
+// that has two of its neighbors has them as neighbors on its own scale. One pass over the tables
+// finds those. `_books` is only for the proof.
 fn Book.find_guesses(self, recodings: [Recoding<T>], _books: [Book<T>]) -> List<Guess<T>> {
   proved require recodings.size == _books.size and every at, recoding in recodings {
     recoding.source == _books[at] and recoding.target == self and recoding.lumps_nothing()
@@ -21,16 +21,11 @@ fn Book.find_guesses(self, recodings: [Recoding<T>], _books: [Book<T>]) -> List<
       is_settled[number] == any done in 0..book { @is_settled_by(_books[done], number) }
     }
 
-    proof settles_just_its_neighbors(recoding, _books[book], self)
-    spec before = is_settled
-    for at in 1..recoding.table.size {
-      invariant every number in 1..@size() {
-        is_settled[number]
-          == (before[number] or any done in 1..at { recoding.steps_to(number, done) })
-      }
-
-      if recoding.table[at] is some(number) and recoding.table[at - 1] == number - 1 {
-        is_settled[number] = true
+    var below: Int? = none
+    for entry in recoding.table {
+      if entry is some(number) and not @is_marked(number) {
+        if below == number - 1 { is_settled[number] = true }
+        below = number
       }
     }
   }
@@ -39,7 +34,7 @@ fn Book.find_guesses(self, recodings: [Recoding<T>], _books: [Book<T>]) -> List<
   for number in 1..@size() {
     invariant @has_guesses_below(number, guesses, _books)
 
-    if not is_settled[number] {
+    if not is_settled[number] and not @is_marked(number) {
       guesses.push(Guess { lower: @values()[number - 1], higher: @values()[number] })
     }
   }
@@ -73,35 +68,4 @@ spec fn Book.has_guesses_below(self, end: Int, guesses: [Guess<T>], books: [Book
 // Whether the other book has both the value with this number and the one just below it.
 spec fn Book.is_settled_by(self, other: Book<T>, number: Int) -> Bool {
   1 <= number < @size() and other.has(@values()[number - 1]) and other.has(@values()[number])
-}
-
-// Whether the table has this number at `at`, right after the number below it.
-spec fn Recoding.steps_to(self, number: Int, at: Int) -> Bool {
-  1 <= at < @table.size
-    and @table[at] is some(high)
-    and @table[at - 1] is some(low)
-    and high == number
-    and low == number - 1
-}
-
-// A book that the union respects can only have two of the union's neighbors side by side.
-proof fn settles_just_its_neighbors<T: Key + Copy + Owned>(
-  recoding: Recoding<T>,
-  book: Book<T>,
-  united: Book<T>,
-) {
-  require recoding.source == book and recoding.target == united and recoding.lumps_nothing()
-  require united.respects(book)
-
-  claim every number in 1..united.size() {
-    united.is_settled_by(book, number)
-      == any at in 1..recoding.table.size { recoding.steps_to(number, at) }
-  }
-
-  prove every at, value in book.values() { recoding.table[at] == united.number_of(value) }
-  prove every number in 1..united.size() {
-    if united.is_settled_by(book, number) {
-      book.number_of(united.values()[number]) is some(at) and recoding.steps_to(number, at)
-    }
-  }
 }

@@ -29,11 +29,12 @@ pub MixedOrder is Shown {
 }
 
 // Makes a book with the values of all these books, which is open if any of them is. They have to be
-// all ordered or all unordered.
+// all ordered or all unordered, and to agree on whether each value is off-scale.
 //
 // Unordered values are listed as they first appear. Ordered ones are taken in that sequence too,
-// but each is preceded by whatever the books rank below it.
-pub fn Book.unite(books: [Book<T>]) -> Union<T> fails MixedOrder | OrderConflict<T> {
+// but each is preceded by whatever the books rank below it, and the off-scale ones come last.
+pub fn Book.unite(books: [Book<T>]) -> Union<T>
+    fails MixedOrder | MixedScale<T> | OrderConflict<T> {
   spec has_ordered = books.any(book => book.order == :ordered)
   spec has_unordered = books.any(book => book.order == :unordered)
 
@@ -79,8 +80,19 @@ pub fn Book.unite(books: [Book<T>]) -> Union<T> fails MixedOrder | OrderConflict
   is_ordered = books.any(book => book.order == :ordered)
   if is_ordered and books.any(book => book.order == :unordered) { fail MixedOrder {} }
 
+  off_scale = collect_off_scale(books)
+  check_scales_agree(books, off_scale)
+
   growth: Growth = if books.any(book => book.growth == :open) { :open } else { :closed }
-  united = if is_ordered { merge_orders(books, growth) } else { collect_values(books, growth) }
+  unmarked = if not is_ordered {
+    collect_values(books, growth)
+  } else if off_scale.listed.is_empty() {
+    merge_orders(books, growth)  // This saves copying the list of books.
+  } else {
+    merge_orders(books.map(book => book.scale()), growth)
+  }
+
+  united = unmarked.with_off_scale(off_scale.listed)
   recodings = books.map(book => book.recoding_to(united))
   guesses = if is_ordered { united.find_guesses(recodings, books) } else { List<Guess<T>>() }
   Union { book: united, recodings, guesses }

@@ -1,5 +1,5 @@
 import codebook { DifferentBooks, DifferentSizes, DroppedValue, MixedOrder, NoOrder }
-import codebook { OffScaleValue, RepeatedValue, UnknownNumber, UnknownValue }
+import codebook { MixedScale, OffScaleValue, RepeatedValue, UnknownNumber, UnknownValue }
 
 test "each refusal says what's wrong" {
   value: Text = "tea"
@@ -13,5 +13,7 @@ test "each refusal says what's wrong" {
     == "the codes belong to different code books, and have to be recoded first"
   expect "{NoOrder {}}" == "the code book has no order"
   expect "{OffScaleValue { value }}" == "tea is off the scale, so it has no rank"
+  expect "{MixedScale { value, off_scale_in: 2, on_scale_in: 0 }}"
+    == "tea is off-scale in book 2, but on-scale in book 0"
   expect "{MixedOrder {}}" == "an ordered code book can't be united with an unordered one"
 }

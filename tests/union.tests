@@ -1,9 +1,5 @@
-import codebook { Book, Column, MixedOrder, Order, OrderConflict, Ranking }
-
-// A closed book with a value for each word.
-fn book(words: Str, order: Order = :ordered) -> Book<Text> {
-  Book<Text>.new(words.words().map(word => "{word}"), order, :closed)
-}
+import codebook { Book, Column, MixedOrder, MixedScale, Order, OrderConflict, Ranking }
+import ./starred { book }
 
 fn united(scales: [Str]) -> Text {
   Book.unite(scales.map(scale => book(scale))).book.values().join(" ")
@@ -104,4 +100,53 @@ test "a union is open if any of its books is" {
 test "the union of no books is empty" {
   union = Book<Text>.unite([])
   expect union.book == book("", :unordered) and union.recodings.is_empty()
+}
+
+test "an ordered union lists off-scale values after the scale, wherever its books had them" {
+  union = Book.unite([book("refused* low high"), book("low medium high unsure* refused*")])
+  expect union.book == book("low medium high refused* unsure*") and union.guesses.is_empty()
+  expect union.recodings[0].table == [3, 0, 2] and union.recodings[1].table == [0, 1, 2, 4, 3]
+}
+
+test "an off-scale value neither settles a guess nor causes one" {
+  scales = ["low refused* high", "low medium refused*"]
+  expect Book.unite(scales.map(scale => book(scale))).book == book("low high medium refused*")
+  expect guesses(scales) == ["high medium"]
+  expect guesses(["low refused* high", "unsure*"]).is_empty()
+}
+
+test "a value that's added to an open union tops the scale, and a later union moves it there" {
+  var grown = copy Book.unite([book("refused* low", :ordered, :open)]).book
+  grown.add("high")
+  expect grown == book("low refused* high", :ordered, :open)
+  expect Book.unite([grown]).book == book("low high refused*", :ordered, :open)
+}
+
+test "an unordered union lists off-scale values among the others" {
+  expect Book.unite([book("refused* red", :unordered), book("blue unsure*", :unordered)]).book
+    == book("refused* red blue unsure*", :unordered)
+}
+
+test "a value can't be off-scale in one book and on-scale in another" {
+  order = each(Order.all)
+  marked = book("low high refused*", order)
+  unmarked = book("high low refused", order)
+  expect Book.unite([marked, unmarked]) fails MixedScale {
+    value: "refused",
+    off_scale_in: 0,
+    on_scale_in: 1,
+  }
+
+  expect Book.unite([unmarked, book("low", order), marked]) fails MixedScale {
+    value: "refused",
+    off_scale_in: 2,
+    on_scale_in: 0,
+  }
+}
+
+test "mixing ordered and unordered books is refused before anything else" {
+  expect Book.unite([
+    book("low high refused*"),
+    book("high low refused", :unordered),
+  ]) fails MixedOrder {}
 }
