@@ -1,22 +1,8 @@
 // Checks the package against plain lists, in worlds small enough to try in full or nearly so.
 import codebook { Book, Column, Order, OrderConflict, Union }
-import ./plain
+import ./plain { scales }
 
 type Answer = a | b | c | d | e
-
-// Every list of distinct numbers below `count`.
-fn scales(count: Int) -> List<List<Int>> {
-  var found: List<List<Int>> = [[]], at = 0
-  while at < found.size {
-    for value in 0..count {
-      if not found[at].has(value) { found.push(found[at] + [value]) }
-    }
-
-    at += 1
-  }
-
-  found
-}
 
 fn keeps(whole: [Int], part: [Int]) -> Bool { whole.filter(value => part.has(value)) == part }
 

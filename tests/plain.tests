@@ -1,6 +1,20 @@
 // Slow versions of the operations on books, written from README.md and NOTES.md. They share no code
 // with the package.
 
+// Every list of distinct numbers below `count`.
+pub fn scales(count: Int) -> List<List<Int>> {
+  var found: List<List<Int>> = [[]], at = 0
+  while at < found.size {
+    for value in 0..count {
+      if not found[at].has(value) { found.push(found[at] + [value]) }
+    }
+
+    at += 1
+  }
+
+  found
+}
+
 pub fn without_repeats(values: [Int]) -> List<Int> {
   var found = List<Int>()
   for value in values { found.push_unique(value) }
@@ -45,4 +59,61 @@ pub fn guesses(united: [Int], lists: [List<Int>]) -> List<(Int, Int)> {
 pub fn are_neighbors(values: [Int], lumped: [Int], into: Int) -> Bool {
   runs = values.split_where(value => not lumped.has(value) and value != into)
   runs.filter(run => not run.is_empty()).size <= 1
+}
+
+// A book as plain lists. `off_scale` is in the same sequence as `values`.
+pub data Listed { values: List<Int>, off_scale: List<Int>, is_ordered: Bool, is_open: Bool }
+
+pub fn Listed.scale(self) -> List<Int> { @values.filter(value => not @off_scale.has(value)) }
+
+// Whether some value is off-scale in one book and on-scale in another.
+pub fn disagree(books: [Listed]) -> Bool {
+  books.any(one => books.any(other => other.scale().any(value => one.off_scale.has(value))))
+}
+
+// This is none if the books' orders conflict.
+pub fn union(books: [Listed]) -> Listed? {
+  is_ordered = books.any(book => book.is_ordered)
+  off_scale = unordered_union(books.map(book => book.off_scale))
+  values = if is_ordered {
+    (try ordered_union(books.map(book => book.scale()))) + off_scale
+  } else {
+    unordered_union(books.map(book => book.values))
+  }
+
+  Listed { values, off_scale, is_ordered, is_open: books.any(book => book.is_open) }
+}
+
+pub fn Listed.trimmed(self, used: [Int]) -> Listed {
+  @with_values(@values.filter(value => used.has(value)), @off_scale, @is_ordered)
+}
+
+pub fn Listed.lumped(self, lumped: [Int], into: Int) -> Listed {
+  if lumped.is_empty() { return self }
+
+  is_off_scale = if @values.has(into) {
+    @off_scale.has(into)
+  } else {
+    lumped.any(value => @off_scale.has(value))
+  }
+
+  members = @values.filter(value => lumped.has(value) or value == into)
+  first = members.filter(value => @off_scale.has(value) == is_off_scale)[0]
+  kept = @values.filter(value => value == first or not members.has(value))
+  @with_values(
+    kept.map(value => if value == first { into } else { value }),
+    if is_off_scale { @off_scale + [into] } else { @off_scale },
+    @is_ordered and (is_off_scale or are_neighbors(@scale(), lumped, into)),
+  )
+}
+
+fn Listed.with_values(self, values: [Int], off_scale: [Int], is_ordered: Bool) -> Listed {
+  lost = @values.filter(value => not values.has(value))
+  closes = lost.any(value => @off_scale.has(value)) or (is_ordered and not lost.is_empty())
+  Listed {
+    values,
+    off_scale: values.filter(value => off_scale.has(value)),
+    is_ordered,
+    is_open: @is_open and not closes,
+  }
 }
