@@ -1,8 +1,8 @@
 // Takes a column through a drawn series of operations, starting from each kind of book. After each
 // step, its book and its stored numbers have to be exactly those of a model made of plain lists.
 import codebook { Book, Column, Comparison, DifferentBooks, DroppedValue, Growth, MixedOrder }
-import codebook { NoOrder, Order, OrderConflict, Recoding, UnknownValue }
-import ./plain
+import codebook { MixedScale, NoOrder, Order, OrderConflict, Recoding, UnknownValue }
+import ./plain { Listed }
 
 // With so few values, steps often name the same one.
 type Answer = a | b | c | d | e | f
@@ -38,30 +38,54 @@ fn Scale.values(self) -> List<Int> {
 }
 
 // A column and its book.
-data Model { values: List<Int>, order: Order, growth: Growth, rows: List<Int?> }
+data Model { listed: Listed, rows: List<Int?> }
 
-fn File.model(self, order: Order) -> Model {
-  values = @scale.values()
-  rows = @picks.map(pick => copy values.get(Int(try pick) % max(values.size, 1)))
-  Model { values, order, growth: @scale.growth, rows }
+// Those of its values that are in `marked` are off-scale.
+fn Scale.listed(self, order: Order, marked: [Int]) -> Listed {
+  Listed {
+    values: @values(),
+    off_scale: @values().filter(value => marked.has(value)),
+    is_ordered: order == :ordered,
+    is_open: @growth == :open,
+  }
 }
 
-fn Model.book(self) -> Book<Int> { Book<Int>.new(@values, @order, @growth) }
+fn File.model(self, order: Order, marked: [Int]) -> Model {
+  values = @scale.values()
+  rows = @picks.map(pick => copy values.get(Int(try pick) % max(values.size, 1)))
+  Model { listed: @scale.listed(order, marked), rows }
+}
+
+fn Model.order(self) -> Order {
+  if @listed.is_ordered { :ordered } else { :unordered }
+}
+
+fn Model.growth(self) -> Growth {
+  if @listed.is_open { :open } else { :closed }
+}
+
+fn Model.book(self) -> Book<Int> {
+  Book<Int>.new_with_off_scale(@listed.values, @order(), @growth(), @listed.off_scale)
+}
+
+// Whether this is the model's book, going by what can be read of it.
+fn Model.describes(self, book: Book<Int>) -> Bool {
+  book.values() == @listed.values
+    and book.off_scale_values() == @listed.off_scale
+    and book.order == @order()
+    and book.growth == @growth()
+}
 
 fn Model.column(self) -> Column<Int> { Column.encode(@book(), @rows) }
 
-fn Model.numbers(self) -> List<Int?> { @rows.map(row => some(Int(try @values.find(try row)))) }
+fn Model.numbers(self) -> List<Int?> {
+  @rows.map(row => some(Int(try @listed.values.find(try row))))
+}
 
 fn Model.count(self, value: Int) -> Int { @rows.count(row => row == value) }
 
-fn Model.replace_values(edit self, values: [Int]) {
-  if @order == :ordered and not Set.of(values).has_all(Set.of(@values)) { @growth = :closed }
-  @values = values
-}
-
 fn Model.lump(edit self, lumped: [Int], into: Int) {
-  if not plain.are_neighbors(@values, lumped, into) { @order = :unordered }
-  @replace_values(plain.without_repeats(@values.map(value => renamed(value, lumped, into))))
+  @listed = @listed.lumped(lumped, into)
   @rows = @rows.map(row => some(renamed(try row, lumped, into)))
 }
 
@@ -70,17 +94,18 @@ fn renamed(value: Int, lumped: [Int], into: Int) -> Int {
 }
 
 // Each method takes one step in both the column and the model. A step that's refused changes
-// neither.
-data Job { column: Column<Int>, model: Model }
+// neither. `marked` has the values that are off-scale in the drawn books, and pushes and lumps can
+// make the column's own book disagree with that.
+data Job { column: Column<Int>, model: Model, marked: List<Int> }
 
 fn Job.push(edit self, row: Int?) {
-  if row is some(value) and not @model.values.has(value) {
-    if @model.growth == :closed {
+  if row is some(value) and not @model.listed.values.has(value) {
+    if not @model.listed.is_open {
       expect @column.push(value) fails UnknownValue { value }
       return
     }
 
-    @model.values.push(value)
+    @model.listed.values.push(value)
   }
 
   @column.push(row)
@@ -88,51 +113,56 @@ fn Job.push(edit self, row: Int?) {
 }
 
 fn Job.join(edit self, files: [File]) {
-  before = files.filter(file => file.goes_first).map(file => file.model(@model.order))
-  after = files.filter(file => not file.goes_first).map(file => file.model(@model.order))
+  before = files.filter(file => file.goes_first).map(file => file.model(@model.order(), @marked))
+  after = files.filter(file => not file.goes_first).map(file => file.model(@model.order(), @marked))
   models = before + [@model] + after
   columns = before.map(model => model.column()) + [@column] + after.map(model => model.column())
   books = columns.map(column => column.book())
 
-  lists = models.map(model => model.values)
-  values = match @model.order {
-    :unordered => plain.unordered_union(lists)
-    :ordered => plain.ordered_union(lists) else {
-      expect Book.unite(books) fails OrderConflict { .. }
-      return
-    }
+  lists = models.map(model => model.listed)
+  if plain.disagree(lists) {
+    expect Book.unite(books) fails MixedScale { .. }
+    return
+  }
+
+  united = plain.union(lists) else {
+    expect Book.unite(books) fails OrderConflict { .. }
+    return
   }
 
   union = Book.unite(books)
-  guesses = if @model.order == :ordered { plain.guesses(values, lists) } else { [] }
+  guesses = if united.is_ordered {
+    plain.guesses(united.scale(), lists.map(list => list.scale()))
+  } else {
+    []
+  }
+
   expect union.guesses.map(guess => (guess.lower, guess.higher)) == guesses
 
   @column = Column.new(union.book)
   for at, column in columns { @column.append(union.recodings[at].apply(column)) }
 
-  @model.values = values
-  @model.rows = models.flat_map(model => copy model.rows)
-  if models.any(model => model.growth == :open) { @model.growth = :open }
+  @model = Model { listed: united, rows: models.flat_map(model => copy model.rows) }
 }
 
 fn Job.join_other_kind(self, scale: Scale) {
-  order: Order = if @model.order == :ordered { :unordered } else { :ordered }
+  order: Order = if @model.listed.is_ordered { :unordered } else { :ordered }
   other = Book<Int>.new(scale.values(), order, scale.growth)
   expect Book.unite([@column.book(), other]) fails MixedOrder {}
 }
 
 fn Job.trim(edit self) {
   @recode(@column.tally().trim())
-  @model.replace_values(@model.values.filter(value => @model.count(value) > 0))
+  @model.listed = @model.listed.trimmed(@model.rows.filter_map(row => row))
 }
 
 fn Job.lump_rare(edit self, min_count: Int, into: Int) {
   @recode(@column.tally().lump_rare(min_count, into))
-  @model.lump(@model.values.filter(value => @model.count(value) < min_count), into)
+  @model.lump(@model.listed.scale().filter(value => @model.count(value) < min_count), into)
 }
 
 fn Job.lump(edit self, lumped: [Int], into: Int) {
-  if lumped.first_where(value => not @model.values.has(value)) is some(value) {
+  if lumped.first_where(value => not @model.listed.values.has(value)) is some(value) {
     expect @column.book().lump(lumped, into) fails UnknownValue { value }
     return
   }
@@ -141,10 +171,11 @@ fn Job.lump(edit self, lumped: [Int], into: Int) {
   @model.lump(lumped, into)
 }
 
-fn Job.move_to(edit self, take target: Model) {
+fn Job.move_to(edit self, take listed: Listed) {
+  target = Model { ..@model, listed }
   recoding = @column.book().recoding_to(target.book())
   used = @model.rows.filter_map(row => row)
-  if used.first_where(value => not target.values.has(value)) is some(value) {
+  if used.first_where(value => not target.listed.values.has(value)) is some(value) {
     expect recoding.apply(@column) fails DroppedValue { value }
     return
   }
@@ -156,8 +187,7 @@ fn Job.move_to(edit self, take target: Model) {
 // If the book has changed at all, the old column can't be used with the new one.
 fn Job.recode(edit self, recoding: Recoding<Int>) {
   recoded = recoding.apply(@column)
-  book = recoded.book()
-  if book.values() != @model.values or book.order != @model.order or book.growth != @model.growth {
+  if not @model.describes(recoded.book()) {
     expect recoded.matches(@column) fails DifferentBooks {}
     expect recoded.compare(@column) fails DifferentBooks {}
     expect @column.append(recoded) fails DifferentBooks {}
@@ -168,17 +198,16 @@ fn Job.recode(edit self, recoding: Recoding<Int>) {
 }
 
 fn Job.check(self) {
-  book = @column.book()
-  expect book.values() == @model.values
-  expect book.order == @model.order and book.growth == @model.growth
+  expect @model.describes(@column.book())
   expect @column.values() == @model.rows and @column.numbers() == @model.numbers()
 
   // The rows are ranked against the same ones upside down, as if those were loaded from a file.
   numbers = @model.numbers()
   loaded = Column.from_numbers(@model.book(), numbers.reversed())
-  if @model.order == :ordered {
+  if @model.listed.is_ordered {
+    ranks = @model.rows.map(row => some(Int(try @model.listed.scale().find(try row))))
     expect @column.compare(loaded)
-      == List.filled_by(numbers.size, row => ranking(numbers[row], numbers[numbers.size - 1 - row]))
+      == List.filled_by(ranks.size, row => ranking(ranks[row], ranks[ranks.size - 1 - row]))
   } else {
     expect @column.compare(loaded) fails NoOrder {}
   }
@@ -191,8 +220,10 @@ fn ranking(left: Int?, right: Int?) -> Comparison? {
 
 test "a column and its book agree with the model through any job" (start: File, steps: List<Step>) {
   order = each(Order.all)
-  model = Model { ..start.model(order), growth: each(Growth.all) }
-  var job = Job { column: model.column(), model }
+  marked: List<Int> = if each(false, true) { [1, 4] } else { [] }
+  model =
+    File { ..start, scale: Scale { ..start.scale, growth: each(Growth.all) } }.model(order, marked)
+  var job = Job { column: model.column(), model, marked }
   for step in steps {
     match step {
       :push(answer) => job.push(answer.map(each => Int(each)))
@@ -202,9 +233,8 @@ test "a column and its book agree with the model through any job" (start: File, 
       :trim => job.trim()
       :lump_rare(min_count, into) => job.lump_rare(min_count, Int(into))
       :lump(first, second, into) => job.lump([Int(first), Int(second)], Int(into))
-      :move_to(scale) =>
-        job.move_to(Model { ..job.model, values: scale.values(), growth: scale.growth })
-      :restore_order => job.move_to(Model { ..job.model, order })
+      :move_to(scale) => job.move_to(scale.listed(job.model.order(), marked))
+      :restore_order => job.move_to(Listed { ..job.model.listed, is_ordered: order == :ordered })
     }
 
     job.check()
