@@ -48,6 +48,32 @@ fn many_values(edit watch: Stopwatch) {
   watch.lap("lump it", lumped.tally().count("other") == count)
 }
 
+fn half_off_scale(edit watch: Stopwatch) {
+  count = 1_000_000
+  values = List.filled_by(count, at => "value {at}")
+  off_scale = List.filled_by(count / 2, at => "value {2 * at}")
+  book = Book<Text>.new_with_off_scale(values, :ordered, :open, off_scale)
+  column = Column.from_numbers(book, List.filled_by(count, number => some(number)))
+  watch.lap("make a book of a million values, half off-scale", book.off_scale_values() == off_scale)
+
+  top = column.code(count - 1) else panic("the row has a value")
+  var below = 0
+  for row in 1..count by 2 {
+    if column.code(row) is some(code) and code.compare(top) == :lower { below += 1 }
+  }
+
+  unranked = column.compare(column).count(each => each is none)
+  watch.lap("compare its codes and its rows", below == count / 2 - 1 and unranked == count / 2)
+
+  union = Book.unite([book, book])
+  watch.lap(
+    "unite that book",
+    union.book.values()[count / 2..] == off_scale and union.guesses.is_empty(),
+  )
+  watch.lap("trim that book", column.tally().trim().target == book)
+  watch.lap("lump that book", column.tally().lump_rare(2, "other").target.size() == count / 2 + 1)
+}
+
 // Each book's values have to wait for those of all the books after it.
 fn many_books(edit watch: Stopwatch) {
   count = 100_000
@@ -70,6 +96,7 @@ fn main() {
   var watch = Stopwatch { since: Clock.monotonic() }
   many_rows(edit watch)
   many_values(edit watch)
+  half_off_scale(edit watch)
 
   // One function can't pass on the failures of both a Book<Text> and a Book<Int>.
   many_books(edit watch) catch e { fail WrongAnswer { step: "{e}" } }

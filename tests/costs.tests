@@ -1,6 +1,6 @@
 // Holds large jobs to a limit on their work. A test counts CPU time in steps, so the result doesn't
 // depend on the machine.
-import codebook { Book, Column, Guess, Order }
+import codebook { Book, Column, Guess, MixedScale, Order }
 import tasks
 
 // Enough that quadratic work is far over the limit, and linear work far under it.
@@ -130,4 +130,65 @@ test "a row takes one byte in a book of 255 values, and two in a book of 65,535"
   })
 
   expect last == size - 1
+}
+
+// Each odd value is off-scale, and each value is in one row.
+fn half_marked(from: Int, to: Int, order: Order = :ordered) -> Column<Int> {
+  values = numbers(from, to)
+  book = Book<Int>.new_with_off_scale(values, order, :open, values.filter(value => value % 2 == 1))
+  Column.from_numbers(book, List.filled_by(to - from, number => some(number)))
+}
+
+test "a request can load, grow, list and rank a large book that's half off-scale" {
+  (off_scale, ranked) = tasks.isolated(as_in_a_request, f: () => {
+    column = Column.encode(
+      half_marked(0, count).book(),
+      numbers(0, count + count / 2).map(value => some(value)),
+    )
+    (column.book().off_scale_values(), column.compare(column).count(answer => answer is not none))
+  })
+
+  expect off_scale.size == count / 2 and ranked == count
+}
+
+test "a request can unite large books that are half off-scale" {
+  order = each(Order.all)
+  books = [half_marked(0, count / 2, order).book(), half_marked(count / 4, count, order).book()]
+  union = tasks.isolated(as_in_a_request, f: () => Book.unite(books))
+  expect union.book.size() == count and union.book.off_scale_values().size == count / 2
+}
+
+test "a request can unite many books that each have an off-scale value, or find the one that disagrees" {
+  var books = List.filled_by(count / 2, at => half_marked(2 * at, 2 * at + 2).book())
+  union = tasks.isolated(as_in_a_request, f: () => Book.unite(books))
+  expect union.book.size() == count and union.guesses.size == count / 2 - 1
+
+  books.push(column_of(count - 1, count).book())
+  expect tasks.isolated(as_in_a_request, f: () => Book.unite(books)) fails MixedScale {
+    value: count - 1,
+    off_scale_in: count / 2 - 1,
+    on_scale_in: count / 2,
+  }
+}
+
+test "a request can tidy a large book that's half off-scale" {
+  column = half_marked(0, count)
+  (tidying, size) = each(
+    (Tidying.trim, count),
+    (Tidying.lump_rare, count / 2 + 1),
+    (Tidying.lump, count / 2 + 1),
+    (Tidying.move, count),
+  )
+  recoded = tasks.isolated(as_in_a_request, f: () => {
+    recoding = match tidying {
+      :trim => column.tally().trim()
+      :lump_rare => column.tally().lump_rare(2, -1)
+      :lump => column.book().lump(numbers(count / 2, count), -1)
+      :move => column.book().recoding_to(column.book())
+    }
+
+    recoding.apply(column)
+  })
+
+  expect recoded.book().size() == size
 }
