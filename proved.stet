@@ -5,7 +5,7 @@
 // would then have to prove the same guards without the claims that they rest on, and would fail.
 must only panic explicitly
 
-import ./codebook { Book, Column, Recoding, Tally }
+import ./codebook { Book, Column, Guess, Recoding, Tally, marks_follow_from_values }
 
 // Any rows that a book accepts come back from what README.md says to save.
 pub fn saved_and_loaded(book: Book<Text>, rows: [Text?]) -> Column<Text> {
@@ -33,11 +33,13 @@ pub fn trimmed(column: Column<Text>) -> Column<Text> {
   column.tally().trim().apply(column)
 }
 
-// A column can always be lumped, and only its rare answers change.
+// A column can always be lumped, and only its rare, on-scale answers change.
 pub fn lumped(column: Column<Text>, min_count: Int, into: Text) -> Column<Text> {
   claim succeeds and result.size() == column.size()
   claim succeeds and every row in 0..column.size() {
-    if column.value(row) is some(value) and column.rows_with(value) < min_count {
+    if column.value(row) is some(value)
+        and column.rows_with(value) < min_count
+        and not column.book().is_off_scale(value) {
       result.value(row) == into
     } else {
       result.value(row) == column.value(row)
@@ -47,13 +49,40 @@ pub fn lumped(column: Column<Text>, min_count: Int, into: Text) -> Column<Text> 
   // An answer that ranked below another never comes to rank above it.
   claim if succeeds and result.book().order == :ordered { not reverses_any(column, result) }
 
-  column.tally().lump_rare(min_count, into).apply(column)
+  lumping = column.tally().lump_rare(min_count, into)
+  proof reverses_no_values(lumping)
+  after = lumping.apply(column)
+  proof same_books_rank_alike(column.book(), lumping.source)
+  proof same_books_rank_alike(after.book(), lumping.target)
+  after
+}
+
+proof fn same_books_rank_alike(book: Book<Text>, other: Book<Text>) {
+  require book == other
+
+  claim every a: Text {
+    every b: Text { book.ranks_below(a, b) == other.ranks_below(a, b) }
+  }
+}
+
+proof fn reverses_no_values(lumping: Recoding<Text>) {
+  require lumping.is_regrouping()
+
+  claim every a: Text {
+    every b: Text {
+      if lumping.target.order == :ordered and lumping.source.ranks_below(a, b) {
+        not lumping.target.ranks_below(lumping.becomes(b), lumping.becomes(a))
+      }
+    }
+  }
 }
 
 // Whatever is added to a trimmed book, it never ranks two of the old book's values the other way
-// round. `grown` stands for any book that adding, pushing and encoding could make of it.
+// round, and never has one of them on the other side of the scale. `grown` stands for any book that
+// adding, pushing and encoding could make of it.
 pub proof fn trimmed_and_grown(tally: Tally<Text>, grown: Book<Text>) {
   claim if grown.grew_from(tally.trim().target) { not contradicts(grown, tally.book()) }
+  claim if grown.grew_from(tally.trim().target) { keeps_sides(grown, tally.book()) }
 }
 
 // The same goes for each kind of lumping.
@@ -64,7 +93,7 @@ pub proof fn rare_lumped_and_grown(
   grown: Book<Text>,
 ) {
   claim if grown.grew_from(tally.lump_rare(min_count, into).target) {
-    not contradicts(grown, tally.book())
+    not contradicts(grown, tally.book()) and keeps_sides(grown, tally.book())
   }
 
   if tally.lump_rare(min_count, into) returns lumping { regrouped_and_grown(lumping, into, grown) }
@@ -72,7 +101,16 @@ pub proof fn rare_lumped_and_grown(
 
 pub proof fn lumped_and_grown(book: Book<Text>, values: [Text], into: Text, grown: Book<Text>) {
   claim if book.lump(values, into) returns lumping and grown.grew_from(lumping.target) {
-    not contradicts(grown, book)
+    not contradicts(grown, book) and keeps_sides(grown, book)
+  }
+
+  if book.lump(values, into) returns lumping { regrouped_and_grown(lumping, into, grown) }
+}
+
+// Nor does a value change sides in a union.
+pub proof fn united_and_grown(books: [Book<Text>], grown: Book<Text>) {
+  claim if Book.unite(books) returns union and grown.grew_from(union.book) {
+    every book in books { keeps_sides(grown, book) }
   }
 }
 
@@ -84,22 +122,62 @@ proof fn regrouped_and_grown(lumping: Recoding<Text>, into: Text, grown: Book<Te
   }
 
   claim if grown.grew_from(lumping.target) { not contradicts(grown, lumping.source) }
+  claim if grown.grew_from(lumping.target) { keeps_sides(grown, lumping.source) }
 }
 
-// Lumping only costs a book its order if some other value lies between two that are merged.
-// `lump` and `lump_rare` both claim what the first line requires.
+// Lumping only costs a book its order if the lump is on-scale, and some other on-scale value lies
+// between two on-scale ones that are merged. `lump` and `lump_rare` both claim what the first line
+// requires.
 pub proof fn neighbors_keep_order(lumping: Recoding<Text>) {
   require lumping.is_regrouping() and lumping.numbers_in_turn()
   require lumping.source.order == :ordered
 
   claim (lumping.target.order == :ordered) == merges_only_neighbors(lumping)
+
+  if merges_only_neighbors(lumping) {
+    prove every high in 0..lumping.table.size {
+      every low in 0..high { not changes_places(lumping, low, high) }
+    } by {
+      no_change_of_places(lumping, low, high)
+    }
+  }
+}
+
+spec fn changes_places(lumping: Recoding<Text>, low: Int, high: Int) -> Bool {
+  lumping.stays_on_scale(low)
+    and lumping.stays_on_scale(high)
+    and lumping.table[low] is some(a)
+    and lumping.table[high] is some(b)
+    and a > b
+}
+
+// If the higher value had the lower new number, it would be merged with one below both.
+proof fn no_change_of_places(lumping: Recoding<Text>, low: Int, high: Int) {
+  require lumping.numbers_in_turn()
+    and merges_only_neighbors(lumping)
+    and 0 <= low < high < lumping.table.size
+
+  claim not changes_places(lumping, low, high)
+
+  spec values = lumping.source.values()
+  if changes_places(lumping, low, high) {
+    prove lumping.source.ranks_below(values[low], values[high])
+    prove every earlier in 0..low {
+      if lumping.keeps_side(earlier) and lumping.table[earlier] == lumping.table[high] {
+        lumping.becomes(values[earlier]) == lumping.becomes(values[high])
+          and lumping.source.ranks_below(values[earlier], values[low])
+      }
+    }
+  }
 }
 
 // Once two columns' books are united, the columns can always be joined, and no answer changes.
 pub fn joined(first: Column<Text>, second: Column<Text>) -> Column<Text>? {
   claim succeeds
   claim if succeeds and result is some(both) { both.values() == first.values() + second.values() }
-  claim if first.book().order == :unordered and second.book().order == :unordered {
+  claim if first.book().order == :unordered
+      and second.book().order == :unordered
+      and keeps_sides(first.book(), second.book()) {
     succeeds and result is not none
   }
 
@@ -114,45 +192,67 @@ pub proof fn no_guess_means_one_order(books: [Book<Text>], other: Book<Text>) {
   claim if Book.unite(books) returns union
       and union.book.order == :ordered
       and union.guesses.is_empty() {
-    allow(books, other) == (other.values() == union.book.values())
+    allow(books, other) == have_same_scale(other, union.book)
   }
 
   if Book.unite(books) returns union
       and union.book.order == :ordered
       and union.guesses.is_empty()
       and allow(books, other) {
-    same_neighbors_same_order(union.book, other, union.book.size())
+    allowed_books_keep_neighbors(books, union.book, union.guesses, other)
+    same_neighbors_same_scale(union.book, other)
   }
 }
 
-// Two books with the same values and the same neighbors agree on their first `count` values.
-proof fn same_neighbors_same_order(book: Book<Text>, other: Book<Text>, count: Int) {
-  require 0 <= count <= book.size() and keeps_neighbors(other, book)
+proof fn same_neighbors_same_scale(book: Book<Text>, other: Book<Text>) {
+  require keeps_neighbors(other, book) and other.has_same_off_scale(book)
   require every value: Text { book.has(value) == other.has(value) }
 
-  claim count <= other.size() and every at in 0..count { other.values()[at] == book.values()[at] }
-  claim if count == book.size() { other.values() == book.values() }
+  claim have_same_scale(other, book)
 
-  if count > 0 {
-    same_neighbors_same_order(book, other, count - 1)
-    neighbors_chain(book, other, count - 1)
-    prove other.has(book.values()[count - 1])
-    prove book.has(other.values()[count - 1])
+  prove every low in 0..book.size() { ranks_below_the_rest(book, other, low) } by {
+    neighbors_chain(book, other, low)
   }
 
-  prove if count < other.size() { book.has(other.values()[count]) }
+  prove other.respects(book)
 }
 
-// Going from neighbor to neighbor, `other` has the value at `low` below all the later ones.
+// With no guess, some book has each two neighbors on the scale.
+proof fn allowed_books_keep_neighbors(
+  books: [Book<Text>],
+  book: Book<Text>,
+  guesses: [Guess<Text>],
+  other: Book<Text>,
+) {
+  require allow(books, book) and allow(books, other) and book.lists_off_scale_last(books)
+  require book.has_guesses(guesses, books) and guesses.is_empty()
+
+  claim keeps_neighbors(other, book)
+
+  prove every at in 1..book.size() {
+    if book.is_on_scale(book.values()[at]) {
+      any given in books { given.ranks_below(book.values()[at - 1], book.values()[at]) }
+    }
+  }
+}
+
+// Going from neighbor to neighbor, `other` has the value at `low` below the rest of the book's
+// scale.
 proof fn neighbors_chain(book: Book<Text>, other: Book<Text>, low: Int) {
   require 0 <= low < book.size() and keeps_neighbors(other, book)
   decreases book.size() - low
 
-  claim every high in low + 1..book.size() {
-    other.lists_before(book.values()[low], book.values()[high])
-  }
+  claim ranks_below_the_rest(book, other, low)
 
   if low + 1 < book.size() { neighbors_chain(book, other, low + 1) }
+}
+
+spec fn ranks_below_the_rest(book: Book<Text>, other: Book<Text>, low: Int) -> Bool {
+  0 <= low and every high in low + 1..book.size() {
+    if book.is_on_scale(book.values()[high]) {
+      other.ranks_below(book.values()[low], book.values()[high])
+    }
+  }
 }
 
 // If it does report one, swapping that pair gives a second order that they allow.
@@ -161,15 +261,17 @@ pub fn with_guess_swapped(books: [Book<Text>], at: Int) -> Book<Text>? {
   claim if succeeds and Book.unite(books) returns union and union.guesses.get(at) is some(guess) {
     result is some(swapped)
       and allow(books, swapped)
-      and union.book.lists_before(guess.lower, guess.higher)
-      and swapped.lists_before(guess.higher, guess.lower)
+      and union.book.ranks_below(guess.lower, guess.higher)
+      and swapped.ranks_below(guess.higher, guess.lower)
   }
 
   union = Book.unite(books) catch _ { return none }
   guess = try union.guesses.get(at)
   var values = copy union.book.values()
   values.swap(try values.find(guess.lower), try values.find(guess.higher))
-  other = Book<Text>.new(values, :ordered, :closed)
+  prove values.all_distinct(value => value)
+  prove every value in union.book.values() { values.has(value) }
+  other = Book<Text>.new_with_off_scale(values, :ordered, :closed, union.book.off_scale_values())
 
   // The two are neighbors, so no other pair changes places.
   prove every a: Text {
@@ -180,6 +282,10 @@ pub fn with_guess_swapped(books: [Book<Text>], at: Int) -> Book<Text>? {
     }
   }
 
+  prove every value: Text { other.has(value) == union.book.has(value) }
+  prove other.has_same_off_scale(union.book)
+  prove other.lists_before(guess.higher, guess.lower)
+  prove every book in books { other.respects(book) }
   other
 }
 
@@ -190,6 +296,8 @@ pub proof fn same_books(a: Book<Text>, b: Book<Text>) {
       and a.order == b.order
       and a.growth == b.growth
       and a.has_same_off_scale(b))
+
+  marks_follow_from_values(a, b)
 }
 
 // However a column was made, its rows are no wider than its book needs.
@@ -198,20 +306,44 @@ pub proof fn rows_are_small(column: Column<Text>) {
   claim if column.book().size() <= 65_535 { column.row_size() <= 2 }
 }
 
-// Whether `whole` lists just the books' values, in an order that suits them all.
+// Whether `whole` lists just the books' values, on the same sides of the scale, in an order that
+// suits them all.
 pub spec fn allow(books: [Book<Text>], whole: Book<Text>) -> Bool {
-  whole.has_just_values_of(books) and every book in books { whole.respects(book) }
+  whole.has_just_values_of(books)
+    and whole.has_marks_of(books)
+    and every book in books { whole.respects(book) }
 }
 
-// Whether `other` has each two neighbors of the book the same way round.
+// Whether two books list the same values alike, apart from where they put the off-scale ones.
+pub spec fn have_same_scale(a: Book<Text>, b: Book<Text>) -> Bool {
+  (every value: Text { a.has(value) == b.has(value) })
+    and a.has_same_off_scale(b)
+    and a.respects(b)
+    and b.respects(a)
+}
+
+// Whether the book's scale has no gaps, and `other` has each two neighbors on it the same way
+// round.
 spec fn keeps_neighbors(other: Book<Text>, book: Book<Text>) -> Bool {
-  every at in 1..book.size() { other.lists_before(book.values()[at - 1], book.values()[at]) }
+  every at in 1..book.size() {
+    if book.is_on_scale(book.values()[at]) {
+      book.is_on_scale(book.values()[at - 1])
+        and other.ranks_below(book.values()[at - 1], book.values()[at])
+    }
+  }
+}
+
+// Whether each value that both books have is off-scale in both or in neither.
+pub spec fn keeps_sides(a: Book<Text>, b: Book<Text>) -> Bool {
+  every value: Text {
+    if a.has(value) and b.has(value) { a.is_off_scale(value) == b.is_off_scale(value) }
+  }
 }
 
 // Whether `later` ranks some two values the other way round from `earlier`.
 pub spec fn contradicts(later: Book<Text>, earlier: Book<Text>) -> Bool {
   later.order == :ordered and any a: Text {
-    any b: Text { earlier.lists_before(a, b) and later.lists_before(b, a) }
+    any b: Text { earlier.ranks_below(a, b) and later.ranks_below(b, a) }
   }
 }
 
@@ -226,7 +358,7 @@ pub spec fn ranks_below(column: Column<Text>, i: Int, j: Int) -> Bool {
     and 0 <= j < column.size()
     and column.value(i) is some(a)
     and column.value(j) is some(b)
-    and column.book().lists_before(a, b)
+    and column.book().ranks_below(a, b)
 }
 
 pub spec fn merges_only_neighbors(lumping: Recoding<Text>) -> Bool {
@@ -234,7 +366,10 @@ pub spec fn merges_only_neighbors(lumping: Recoding<Text>) -> Bool {
   every high in 0..values.size {
     every middle in 0..high {
       every low in 0..middle {
-        if lumping.becomes(values[low]) == lumping.becomes(values[high]) {
+        if lumping.becomes(values[low]) == lumping.becomes(values[high])
+            and lumping.target.is_on_scale(lumping.becomes(values[high]))
+            and lumping.source.ranks_below(values[low], values[middle])
+            and lumping.source.ranks_below(values[middle], values[high]) {
           lumping.becomes(values[middle]) == lumping.becomes(values[high])
         }
       }

@@ -127,7 +127,10 @@ pub fn Book.is_off_scale(self, value: T) -> Bool {
 
 // The off-scale values, in the order of their codes.
 pub fn Book.off_scale_values(self) -> List<T> {
-  claim result == @values().filter(value => @is_off_scale(value))
+  claim every value: T { result.has(value) == @is_off_scale(value) }
+  claim every later in 0..result.size {
+    every earlier in 0..later { @lists_before(result[earlier], result[later]) }
+  }
 
   @values().filter(value => @is_off_scale(value))
 }
@@ -170,4 +173,20 @@ pub spec fn Book.is_all_on_scale(self) -> Bool {
 
 pub spec fn Book.has_same_off_scale(self, other: Book<T>) -> Bool {
   every value: T { @is_off_scale(value) == other.is_off_scale(value) }
+}
+
+// There's just one way to store each choice of off-scale values.
+internal proof fn marks_follow_from_values<T: Key + Copy + Owned>(a: Book<T>, b: Book<T>) {
+  claim if a.values() == b.values() and a.has_same_off_scale(b) {
+    a.listing.marks == b.listing.marks
+  }
+
+  prove every number, value in a.values() { a.is_marked(number) == a.is_off_scale(value) }
+  prove every number, value in b.values() { b.is_marked(number) == b.is_off_scale(value) }
+
+  if a.values() == b.values() and a.has_same_off_scale(b) {
+    prove every number in 0..a.size() { a.is_marked(number) == b.is_marked(number) }
+    prove if a.has_marks() { b.is_marked(a.listing.marks.size - 1) }
+    prove if b.has_marks() { a.is_marked(b.listing.marks.size - 1) }
+  }
 }

@@ -50,7 +50,7 @@ fn Draft.book(take self) -> Book<T> {
 // Gives a new value the next number, even if the book is to be closed.
 fn Draft.include(edit self, value: T) {
   claim @listed == if (old @listed).has(value) { old @listed } else { old @listed + [value] }
-  claim @order == old @order and @growth == old @growth
+  claim @order == old @order and @growth == old @growth and @marks == old @marks
 
   if @numbers.has(value) { return }
   @numbers[value] = @listed.size

@@ -12,6 +12,7 @@ fn Book.find_guesses(self, recodings: [Recoding<T>], _books: [Book<T>]) -> List<
   }
 
   proved require every book in _books { @respects(book) }
+  proved require @has_marks_of(_books) and @lists_off_scale_last(_books)
   claim @has_guesses(result, _books)
 
   // For each number, whether some book has its value along with the one just below.
@@ -21,8 +22,20 @@ fn Book.find_guesses(self, recodings: [Recoding<T>], _books: [Book<T>]) -> List<
       is_settled[number] == any done in 0..book { @is_settled_by(_books[done], number) }
     }
 
+    spec before = is_settled
     var below: Int? = none
-    for entry in recoding.table {
+    for at, entry in recoding.table {
+      invariant if below is some(last) { recoding.ranks_by(last, at) }
+      invariant every number in 0..@size() {
+        if recoding.ranks_by(number, at) { below is some(last) and number <= last }
+      }
+
+      invariant every number in 1..@size() {
+        is_settled[number]
+          == (before[number]
+            or (recoding.ranks_by(number - 1, at) and recoding.ranks_by(number, at)))
+      }
+
       if entry is some(number) and not @is_marked(number) {
         if below == number - 1 { is_settled[number] = true }
         below = number
@@ -42,7 +55,8 @@ fn Book.find_guesses(self, recodings: [Recoding<T>], _books: [Book<T>]) -> List<
   guesses
 }
 
-// Whether these are just the neighbors that none of the books settles, from lowest to highest.
+// Whether these are just the neighbors on the scale that none of the books settles, from lowest to
+// highest.
 pub spec fn Book.has_guesses(self, guesses: [Guess<T>], books: [Book<T>]) -> Bool {
   @has_guesses_below(@size(), guesses, books)
 }
@@ -51,11 +65,13 @@ spec fn Book.has_guesses_below(self, end: Int, guesses: [Guess<T>], books: [Book
   (every guess in guesses {
     @numbers.get(guess.higher) is some(number)
       and number < end
+      and @ranks_below(guess.lower, guess.higher)
       and @numbers.get(guess.lower) == number - 1
       and every book in books { not (book.has(guess.lower) and book.has(guess.higher)) }
   })
     and (every number in 1..min(end, @size()) {
-      (any book in books { @is_settled_by(book, number) })
+      @is_off_scale(@values()[number])
+        or (any book in books { @is_settled_by(book, number) })
         or any guess in guesses { guess.higher == @values()[number] }
     })
     and every later in 0..guesses.size {
@@ -65,7 +81,19 @@ spec fn Book.has_guesses_below(self, end: Int, guesses: [Guess<T>], books: [Book
     }
 }
 
-// Whether the other book has both the value with this number and the one just below it.
+// Whether the other book has on its scale both the value with this number and the one just below
+// it.
 spec fn Book.is_settled_by(self, other: Book<T>, number: Int) -> Bool {
-  1 <= number < @size() and other.has(@values()[number - 1]) and other.has(@values()[number])
+  1 <= number < @size()
+    and other.is_on_scale(@values()[number - 1])
+    and other.is_on_scale(@values()[number])
+}
+
+// Whether the target's value with this number is on the source's scale, among its first `count`
+// values.
+spec fn Recoding.ranks_by(self, number: Int, count: Int) -> Bool {
+  0 <= number < @target.size()
+    and @source.is_on_scale(@target.values()[number])
+    and @source.number_of(@target.values()[number]) is some(at)
+    and at < count
 }

@@ -19,7 +19,10 @@ fn merge_orders<T: Key + Copy + Owned>(books: [Book<T>], growth: Growth) -> Book
     result.has_just_values_of(books) and every book in books { result.respects(book) }
   }
 
-  claim if succeeds { result.order == :ordered and result.growth == growth }
+  claim if succeeds {
+    result.order == :ordered and result.growth == growth and result.is_all_on_scale()
+  }
+
   claim if succeeds { result.cuts_in_only_as_needed(books) }
   claim if fails conflict { conflict.is_real(books) and conflict.names_no_book_twice() }
 

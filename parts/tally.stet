@@ -72,6 +72,10 @@ pub fn Tally.trim(self) -> Recoding<T> {
       }
     }
 
+    invariant every each: T {
+      target.book().is_off_scale(each) == (target.book().has(each) and @owner.is_off_scale(each))
+    }
+
     if @counts[number] > 0 {
       target.include(value)
       if @owner.is_marked(number) { target.mark(value) }

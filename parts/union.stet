@@ -40,9 +40,15 @@ pub fn Book.unite(books: [Book<T>]) -> Union<T>
 
   claim terminates
   claim (fails MixedOrder) == (has_ordered and has_unordered)
+  claim (fails MixedScale) == (not (has_ordered and has_unordered) and disagree_on_scale(books))
+  claim if fails MixedScale(mixed) { mixed.is_real(books) }
   claim if fails OrderConflict(conflict) { has_ordered and conflict.is_real(books) }
+  claim if fails OrderConflict(conflict) { conflict.is_on_scale(books) }
   claim if fails OrderConflict(conflict) { conflict.names_no_book_twice() }
-  claim if succeeds { result.book.has_just_values_of(books) }
+  claim if succeeds {
+    result.book.has_just_values_of(books) and result.book.has_marks_of(books)
+  }
+
   claim if succeeds { (result.book.order == :ordered) == has_ordered }
   claim if succeeds {
     (result.book.growth == :open) == books.any(book => book.growth == :open)
@@ -54,7 +60,8 @@ pub fn Book.unite(books: [Book<T>]) -> Union<T>
 
   claim if succeeds {
     if has_ordered {
-      result.book.cuts_in_only_as_needed(books)
+      result.book.cuts_in_only_as_needed(scales_of(books))
+        and result.book.lists_off_scale_last(books)
     } else {
       result.book.never_cuts_in(books)
     }
@@ -89,10 +96,14 @@ pub fn Book.unite(books: [Book<T>]) -> Union<T>
   } else if off_scale.listed.is_empty() {
     merge_orders(books, growth)  // This saves copying the list of books.
   } else {
-    merge_orders(books.map(book => book.scale()), growth)
+    merge_orders(scales_of(books), growth)
   }
 
-  united = unmarked.with_off_scale(off_scale.listed)
+  united = unmarked.with_off_scale(off_scale)
+  if is_ordered {
+    proof extending_cuts_in_nowhere(united, unmarked, off_scale.book(), scales_of(books))
+  }
+
   recodings = books.map(book => book.recoding_to(united))
   guesses = if is_ordered { united.find_guesses(recodings, books) } else { List<Guess<T>>() }
   Union { book: united, recodings, guesses }
@@ -100,7 +111,7 @@ pub fn Book.unite(books: [Book<T>]) -> Union<T>
 
 fn collect_values<T: Key + Copy + Owned>(books: [Book<T>], growth: Growth) -> Book<T> {
   claim result.has_just_values_of(books) and result.order == :unordered and result.growth == growth
-  claim result.never_cuts_in(books)
+  claim result.never_cuts_in(books) and result.is_all_on_scale()
   claim if books.size > 0 { books[0].values().is_prefix_of(result.values()) }
 
   var united = Draft<T>.empty(:unordered, growth)
@@ -145,10 +156,12 @@ pub spec fn Book.has_just_values_of(self, books: [Book<T>]) -> Bool {
   every value: T { @has(value) == books.any(book => book.has(value)) }
 }
 
-// Whether this book lists all of the other's values in the same order.
+// Whether this book ranks all of the other's on-scale values in the same order.
 pub spec fn Book.respects(self, other: Book<T>) -> Bool {
-  every high in 0..other.size() {
-    every low in 0..high { @lists_before(other.values()[low], other.values()[high]) }
+  every low: T {
+    every high: T {
+      if other.ranks_below(low, high) { @ranks_below(low, high) }
+    }
   }
 }
 
@@ -205,6 +218,12 @@ pub spec fn OrderConflict.is_real<T: Key + Copy + Owned>(self, books: [Book<T>])
     and @rankings[@rankings.size - 1].higher == @rankings[0].lower
     and (every at in 1..@rankings.size { @rankings[at - 1].higher == @rankings[at].lower })
     and every ranking in @rankings { ranking.is_true_of(books) }
+}
+
+pub spec fn OrderConflict.is_on_scale<T: Key + Copy + Owned>(self, books: [Book<T>]) -> Bool {
+  every ranking in @rankings {
+    books.get(ranking.book) is some(book) and book.ranks_below(ranking.lower, ranking.higher)
+  }
 }
 
 pub spec fn OrderConflict.names_no_book_twice(self) -> Bool {
