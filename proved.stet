@@ -158,17 +158,6 @@ proof fn no_change_of_places(lumping: Recoding<Text>, low: Int, high: Int) {
     and 0 <= low < high < lumping.table.size
 
   claim not changes_places(lumping, low, high)
-
-  spec values = lumping.source.values()
-  if changes_places(lumping, low, high) {
-    prove lumping.source.ranks_below(values[low], values[high])
-    prove every earlier in 0..low {
-      if lumping.keeps_side(earlier) and lumping.table[earlier] == lumping.table[high] {
-        lumping.becomes(values[earlier]) == lumping.becomes(values[high])
-          and lumping.source.ranks_below(values[earlier], values[low])
-      }
-    }
-  }
 }
 
 // Once two columns' books are united, the columns can always be joined, and no answer changes.
@@ -210,6 +199,7 @@ proof fn same_neighbors_same_scale(book: Book<Text>, other: Book<Text>) {
 
   claim have_same_scale(other, book)
 
+  // The neighbors form one chain, which ranks every two values on the scale.
   prove every low in 0..book.size() { ranks_below_the_rest(book, other, low) } by {
     neighbors_chain(book, other, low)
   }

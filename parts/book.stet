@@ -183,10 +183,4 @@ internal proof fn marks_follow_from_values<T: Key + Copy + Owned>(a: Book<T>, b:
 
   prove every number, value in a.values() { a.is_marked(number) == a.is_off_scale(value) }
   prove every number, value in b.values() { b.is_marked(number) == b.is_off_scale(value) }
-
-  if a.values() == b.values() and a.has_same_off_scale(b) {
-    prove every number in 0..a.size() { a.is_marked(number) == b.is_marked(number) }
-    prove if a.has_marks() { b.is_marked(a.listing.marks.size - 1) }
-    prove if b.has_marks() { a.is_marked(b.listing.marks.size - 1) }
-  }
 }

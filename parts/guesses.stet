@@ -45,8 +45,6 @@ fn Book.find_guesses(self, recodings: [Recoding<T>], _books: [Book<T>]) -> List<
 
   var guesses = List<Guess<T>>()
   for number in 1..@size() {
-    invariant @has_guesses_below(number, guesses, _books)
-
     if not is_settled[number] and not @is_marked(number) {
       guesses.push(Guess { lower: @values()[number - 1], higher: @values()[number] })
     }

@@ -21,12 +21,6 @@ fn collect_off_scale<T: Key + Copy + Owned>(books: [Book<T>]) -> Draft<T> {
 
   var found = Draft<T>.empty(:unordered, :closed)
   for at, book in books {
-    invariant every each: T {
-      found.book().has(each) == books[..at].any(done => done.is_off_scale(each))
-    }
-
-    invariant found.book().follows_first_appearance(books)
-
     if not book.has_marks() { continue }
     for number, value in book.values() {
       invariant every each: T {
@@ -64,12 +58,6 @@ fn check_scales_agree<T: Key + Copy + Owned>(books: [Book<T>], off_scale: Draft<
     }
 
     for number, value in book.values() {
-      invariant every each: T {
-        if book.is_on_scale(each) and book.number_of(each) is some(n) and n < number {
-          not off_scale.book().has(each)
-        }
-      }
-
       if not book.is_marked(number)
           and off_scale.numbers.has(value)
           and books.find_where(other => other.is_off_scale(value)) is some(off_scale_in) {

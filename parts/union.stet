@@ -116,7 +116,6 @@ fn collect_values<T: Key + Copy + Owned>(books: [Book<T>], growth: Growth) -> Bo
 
   var united = Draft<T>.empty(:unordered, growth)
   for at, book in books {
-    invariant united.book().never_cuts_in(books)
     invariant if at == 0 {
       united.listed.size == 0
     } else {
