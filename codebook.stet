@@ -14,6 +14,7 @@ part parts/union
 part parts/off_scale
 part parts/guesses
 part parts/merge
+part proofs/lump
 part proofs/merge
 
 import ./packed { Packed }

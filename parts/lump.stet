@@ -57,29 +57,9 @@ fn Book.lumped(self, lump: Lump<T>) -> Recoding<T> {
   var keeps_ranks = true, last_rank = 0
   for at, value in @values() {
     invariant target.order == :unordered and target.growth == @growth and table.size == at
-    invariant every done, entry in table {
-      (entry is none)
-        == (@is_marked(done) != is_lump_off_scale and lump.applied_to(@values()[done]) == lump.into)
-    }
-
-    invariant every done, entry in table {
-      if entry is some(number) {
-        target.numbers.get(lump.applied_to(@values()[done])) == number
-          and target.book().is_marked(number) == @is_marked(done)
-      }
-    }
-
-    invariant every number in 0..target.listed.size {
-      any done in 0..at { table[done] == some(number) }
-    }
-
-    invariant is_in_turn(table)
+    invariant @is_placed(table, lump, is_lump_off_scale, target.book()) and is_in_turn(table)
     invariant keeps_ranks == @has_rising_ranks(table)
-    invariant last_rank == 0
-      or any done in 0..at { not @is_marked(done) and table[done] == some(last_rank) }
-    invariant every done, entry in table {
-      if keeps_ranks and not @is_marked(done) and entry is some(number) { number <= last_rank }
-    }
+    invariant if keeps_ranks { @is_top_rank(last_rank, table) }
 
     new = lump.applied_to(value)
     if @is_marked(at) != is_lump_off_scale and new == lump.into {
@@ -112,46 +92,10 @@ fn Book.lumped(self, lump: Lump<T>) -> Recoding<T> {
     if table[at] is none { table[at] = place }
   }
 
-  prove if placed.has(none) {
-    place is some(number) and book.is_marked(number) == is_lump_off_scale
-  }
-
-  prove every number, value in @values() {
-    table[number] == book.number_of(lump.applied_to(value)) and book.has(lump.applied_to(value))
-  }
-
+  proof every_value_has_a_place(self, placed, lump, is_lump_off_scale, book)
   lumping = Recoding { source: self, target: book, table, lump }
-  prove every number, entry in placed { lumping.keeps_side(number) == (entry is not none) }
-  prove lumping.numbers_in_turn()
-  prove lumping.marks_as_needed()
-  prove lumping.closes_as_needed()
-  prove lumping.keeps_ranks() == keeps_ranks
+  proof regroups(lumping, placed, lump, is_lump_off_scale)
   lumping
-}
-
-// Whether each number comes only after all the lower ones.
-spec fn is_in_turn(table: [Int?]) -> Bool {
-  every at, entry in table {
-    if entry is some(number) {
-      every lower in 0..number {
-        any earlier in 0..at { table[earlier] == some(lower) }
-      }
-    }
-  }
-}
-
-// Whether the numbers that the table gives this book's on-scale values never fall.
-spec fn Book.has_rising_ranks(self, table: [Int?]) -> Bool {
-  every high in 0..table.size {
-    every low in 0..high {
-      if not @is_marked(low)
-          and not @is_marked(high)
-          and table[low] is some(a)
-          and table[high] is some(b) {
-        a <= b
-      }
-    }
-  }
 }
 
 // Whether the target has just the values that the source's become, each on the right side of the
