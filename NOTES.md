@@ -1,7 +1,7 @@
 # Notes
 
 ## Open questions about the spec
-None.
+- Is it acceptable that some programs which mark nothing need an edit to compile? Ranking two codes has the new failure `OffScaleValue`, and uniting has `MixedScale`, and Stet counts those wherever the calls are made. That affects a caller which lists or matches all of either call's failures, or which passes on the failures of ranking codes of two value types. Avoiding it would take a separate type for books with off-scale values.
 
 ## Rules that must always hold
 1. Each value in a book has one code, and the codes run from 0 with no gaps. Adding a value changes no other code, and a closed book takes no new value.

@@ -38,6 +38,13 @@ guessed high < medium
 low < medium < high
 END
 
+readme_example 3 > src/main.stet
+release_prints <<'END'
+low, medium, high, refused, unsure
+not high, high, refused, unsure
+lower, ?, higher, ?
+END
+
 # Every call, on types that the package's own proofs don't use.
 cat > src/main.stet <<'END'
 import local/codebook { Book, Column, Guess, Tally }
@@ -74,6 +81,8 @@ fn use_every_call<T: Key + Copy + Owned>(low: T, medium: T, high: T) -> Text {
     Book.unite([growing, Book<T>.new([high], :ordered, :closed)]).guesses == [Guess { lower: low, higher: high }],
     scale.recoding_to(growing).table == [0, none, none],
     marked.is_off_scale(low) and marked.off_scale_values() == [low] and marked != scale,
+    Book.unite([marked]).book.values() == [medium, high, low],
+    marked.lump([high], low).target.off_scale_values() == [low],
   ]
 
   "{lumping.apply(column).numbers().map(number => number else -1)} {checks.count(ok => not ok)} wrong"
