@@ -1,7 +1,7 @@
 # Notes
 
 ## Open questions about the spec
-- Is it acceptable that some programs which mark nothing need an edit to compile? Ranking two codes has the new failure `OffScaleValue`, and uniting has `MixedScale`, and Stet counts those wherever the calls are made. That affects a caller which lists or matches all of either call's failures, or which passes on the failures of ranking codes of two value types. Avoiding it would take a separate type for books with off-scale values.
+- Should a renaming be allowed to turn two names around, or to move a name on or off the scale? It counts as lumping, so rules 7 and 10 forbid both, though its ticket lists neither as a failure. For now the rules win, and just those renamings are refused: swapping `low` and `high` in an ordered book, say, or swapping `low` and an off-scale `refused`. Two renamings, by way of unused names, can still do either. Allowing it in one would mean exempting renaming from those two rules.
 
 ## Rules that must always hold
 1. Each value in a book has one code, and the codes run from 0 with no gaps. Adding a value changes no other code, and a closed book takes no new value.
@@ -14,6 +14,8 @@
 8. An ordered union reports no guess exactly when its books allow only one order, and swapping any one reported pair would still respect every book.
 9. An off-scale value never ranks above, below or level with anything, and never causes an order conflict or a guess. So a book's order, in the rules above, is that of its on-scale values.
 10. A value that's in a book both before and after a union, trim or lump is off-scale in both or in neither, whatever I then add to the new book.
+11. After renaming, each row has the same number as before, and only the answers that I listed have changed, each to its own new name.
+12. The sequence of the pairs never changes the new book, or whether renaming succeeds.
 
 ## Other rules
 - Floats aren't values. A value has to be usable as a Map's key, as a Decimal is.
@@ -22,7 +24,7 @@
 - A new value in an open book is on-scale, and in an ordered one it goes at the top.
 - Two books are the same only if the same values are off-scale. In a recoding, the target says which are.
 - A grown book is a different book. The costs of adding values singly, of keeping many versions, and of comparing single codes of books that were built apart are accepted.
-- Failures hold the values at fault.
+- Failures hold the values at fault. It's accepted that a program which lists all of a call's failures needs an edit when there's a new one.
 - Ordered and unordered books can't be united. Nor can books that have a value off-scale in one and on-scale in another. Those are checked in that sequence, and before any order conflict.
 - An ordered union has the order, guesses or conflict that its books would give without their off-scale values. It lists those after the scale, as they first appear.
 - A union's guess is part of the new book's order.
@@ -35,6 +37,11 @@
 - If the book already has the lump's value, that stays on or off the scale. A new lump is off-scale if any value put in it is.
 - An on-scale lump takes the place of the first on-scale value that ends up in it, and an off-scale lump that of the first off-scale one. If the book already has the lump's value, its rows count toward the lump. If nothing is rare, no lump is added.
 - An unused value counts as rare, unless it's trimmed first. An off-scale value never does, but can be lumped by choosing it.
+- Renaming counts as lumping each listed value under its new name, but all at once. Every pair speaks of the book as it was, so one's new name may be another's old value.
+- A renamed value keeps its code, and stays on or off the scale. An ordered book stays ordered, and a closed one may take new names. An open one closes as it does for lumping, where a value is lost if the new book doesn't have that name.
+- Renaming a value to itself is harmless, and no pairs give the same book.
+- Renaming never merges. It fails, in this sequence, for an old value that the book lacks (unknown), an old value in two pairs even if they agree (repeated), a name that two values would end up with (repeated), a name that would move on or off the scale, and two names that would rank the other way round.
+- Renaming every value of a large book doesn't take quadratic time.
 - A book that loses an off-scale value to a trim or a lump is closed, even if it's unordered. It's accepted that a union with another open book reopens it without remembering what was lost.
 - Recoding never adds a value to its target, even an open one. A row whose value has no new code is refused.
 - Comparing a missing row gives no answer, even against another missing row.
