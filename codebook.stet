@@ -10,6 +10,7 @@ part parts/column_pairs
 part parts/recoding
 part parts/tally
 part parts/lump
+part parts/rename
 part parts/union
 part parts/off_scale
 part parts/guesses

@@ -93,7 +93,7 @@ fn Book.lumped(self, lump: Lump<T>) -> Recoding<T> {
   }
 
   proof every_value_has_a_place(self, placed, lump, is_lump_off_scale, book)
-  lumping = Recoding { source: self, target: book, table, lump }
+  lumping = Recoding { source: self, target: book, table, change: :lumping(lump) }
   proof regroups(lumping, placed, lump, is_lump_off_scale)
   lumping
 }

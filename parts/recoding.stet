@@ -6,12 +6,15 @@ pub type Recoding<T: Key + Copy + Owned> {
   pub readonly source: Book<T>,
   pub readonly target: Book<T>,
   pub readonly table: List<Int?>,
-  lump: Lump<T>?,
+  change: Change<T>,
 }
   claim @table.size == @source.size()
   claim every number, value in @source.values() {
     @table[number] == @target.number_of(@becomes(value))
   }
+
+// What a recoding does to the values themselves. A renaming has the new name for each listed one.
+type Change<T: Key + Copy + Owned> = nothing | lumping(Lump<T>) | renaming(Map<T, T>)
 
 pub data DroppedValue<T: Owned> { value: T }
 
@@ -28,13 +31,17 @@ pub fn Book.recoding_to(self, target: Book<T>) -> Recoding<T> {
     source: self,
     target,
     table: @values().map(value => target.number_of(value)),
-    lump: none,
+    change: :nothing,
   }
 }
 
-// What a value is after recoding, which is itself unless it was lumped.
+// What a value is after recoding, which is itself unless it was lumped or renamed.
 pub fn Recoding.becomes(self, value: T) -> T {
-  if @lump is some(lump) { lump.applied_to(value) } else { value }
+  match @change {
+    :nothing => value
+    :lumping(lump) => lump.applied_to(value)
+    :renaming(names) => name_for(value, names)
+  }
 }
 
 // Returns the same rows, coded by the target book. A value that the target lacks is refused, even

@@ -78,6 +78,7 @@ fn use_every_call<T: Key + Copy + Owned>(low: T, medium: T, high: T) -> Text {
     tally.count(high) == 2 and tally.book().values() == [low, medium, high],
     scale.size() == 3 and scale.has(low) and scale.code_of(low) is not none,
     scale.lump([medium], high).becomes(medium) == high,
+    scale.rename([(medium, medium)]).target == scale,
     Book.unite([growing, Book<T>.new([high], :ordered, :closed)]).guesses == [Guess { lower: low, higher: high }],
     scale.recoding_to(growing).table == [0, none, none],
     marked.is_off_scale(low) and marked.off_scale_values() == [low] and marked != scale,

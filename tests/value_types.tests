@@ -15,6 +15,9 @@ fn check_job<T: Key + Copy + Owned>(low: T, medium: T, high: T, unused: T) {
   expect column.numbers() == [0, none, 2, 1, 2]
   expect column.values() == [some(low), missing, some(high), some(medium), some(high)]
 
+  renamed = column.book().rename([(high, unused)]).apply(column)
+  expect renamed.values() == [some(low), missing, some(unused), some(medium), some(unused)]
+
   column = column.tally().lump_rare(2, low).apply(column)
   expect column.book() == Book<T>.new([low, high], :ordered, :closed)
   expect column.numbers() == [0, none, 1, 0, 1]
