@@ -1,5 +1,6 @@
 import codebook { DifferentBooks, DifferentSizes, DroppedValue, MixedOrder, NoOrder }
 import codebook { MixedScale, OffScaleValue, RepeatedValue, UnknownNumber, UnknownValue }
+import codebook { ReversedOrder, SwitchedSide }
 
 test "each refusal says what's wrong" {
   value: Text = "tea"
@@ -16,4 +17,7 @@ test "each refusal says what's wrong" {
   expect "{MixedScale { value, off_scale_in: 2, on_scale_in: 0 }}"
     == "tea is off-scale in book 2, but on-scale in book 0"
   expect "{MixedOrder {}}" == "an ordered code book can't be united with an unordered one"
+  expect "{SwitchedSide { value }}" == "renaming would move tea on or off the scale"
+  expect "{ReversedOrder { lower: 1, higher: 2 }}"
+    == "1 ranks below 2, and renaming would turn them around"
 }

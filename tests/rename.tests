@@ -1,4 +1,5 @@
-import codebook { Book, Column, DifferentBooks, RepeatedValue, UnknownValue }
+import codebook { Book, Column, DifferentBooks, Order, RepeatedValue, ReversedOrder }
+import codebook { SwitchedSide, UnknownValue }
 import ./starred { book }
 
 fn survey() -> Book<Text> { book("Low Refused* Medium High") }
@@ -81,4 +82,32 @@ test "those are checked in that sequence, wherever their pairs are" {
 
   twice_last: List<(Text, Text)> = [("poor", "bad"), ("fair", "bad"), ("fair", "bad")]
   expect grades().rename(twice_last) fails RepeatedValue { value: "fair" }
+}
+
+test "two names of an ordered book can't be turned around, even without a swap" {
+  swap: List<(Text, Text)> = [("poor", "fair"), ("fair", "poor")]
+  expect grades().rename(swap) fails ReversedOrder { lower: "poor", higher: "fair" }
+
+  leap: List<(Text, Text)> = [("poor", "good"), ("good", "great")]
+  expect grades().rename(leap) fails ReversedOrder { lower: "fair", higher: "good" }
+}
+
+test "a name can't move on or off the scale, in either kind of book" {
+  answers = book("yes no refused*", each(Order.all))
+  onto_scale: List<(Text, Text)> = [("no", "refused"), ("refused", "skipped")]
+  expect answers.rename(onto_scale) fails SwitchedSide { value: "refused" }
+
+  off_scale: List<(Text, Text)> = [("no", "nope"), ("refused", "no")]
+  expect answers.rename(off_scale) fails SwitchedSide { value: "no" }
+}
+
+test "off-scale names have no rank, so they can swap past the scale's" {
+  answers = book("refused* low high unsure*", :ordered, :open)
+  expect answers.rename([("refused", "unsure"), ("unsure", "refused")]).target
+    == book("unsure* low high refused*", :ordered, :open)
+}
+
+test "a scale that was labeled backward can be mended in two renamings" {
+  halfway = book("high low").rename([("high", "first"), ("low", "second")]).target
+  expect halfway.rename([("first", "low"), ("second", "high")]).target == book("low high")
 }
