@@ -24,6 +24,7 @@ type Step =
   | trim
   | lump_rare(MinCount, Answer)
   | lump(Answer, Answer, Answer)
+  | rename([Answer?; 6])
   | move_to(Scale)
   | restore_order
 
@@ -94,8 +95,8 @@ fn renamed(value: Int, lumped: [Int], into: Int) -> Int {
 }
 
 // Each method takes one step in both the column and the model. A step that's refused changes
-// neither. `marked` has the values that are off-scale in the drawn books, and pushes and lumps can
-// make the column's own book disagree with that.
+// neither. `marked` has the values that are off-scale in the drawn books, and pushes, lumps and
+// renamings can make the column's own book disagree with that.
 data Job { column: Column<Int>, model: Model, marked: List<Int> }
 
 fn Job.push(edit self, row: Int?) {
@@ -171,6 +172,22 @@ fn Job.lump(edit self, lumped: [Int], into: Int) {
   @model.lump(lumped, into)
 }
 
+// `names` has the new name for each code that's listed.
+fn Job.rename(edit self, names: [Answer?]) {
+  var pairs = List<(Int, Int)>()
+  for number, value in @model.listed.values {
+    if names[number] is some(name) { pairs.push((value, Int(name))) }
+  }
+
+  listed = @model.listed.renamed(pairs) else {
+    expect @column.book().rename(pairs) fails _
+    return
+  }
+
+  @recode(@column.book().rename(pairs))
+  @model = Model { listed, rows: @model.rows.map(row => some(plain.new_name(try row, pairs))) }
+}
+
 fn Job.move_to(edit self, take listed: Listed) {
   target = Model { ..@model, listed }
   recoding = @column.book().recoding_to(target.book())
@@ -233,6 +250,7 @@ test "a column and its book agree with the model through any job" (start: File, 
       :trim => job.trim()
       :lump_rare(min_count, into) => job.lump_rare(min_count, Int(into))
       :lump(first, second, into) => job.lump([Int(first), Int(second)], Int(into))
+      :rename(names) => job.rename(names)
       :move_to(scale) => job.move_to(scale.listed(job.model.order(), marked))
       :restore_order => job.move_to(Listed { ..job.model.listed, is_ordered: order == :ordered })
     }

@@ -107,6 +107,27 @@ pub fn Listed.lumped(self, lumped: [Int], into: Int) -> Listed {
   )
 }
 
+pub fn new_name(value: Int, pairs: [(Int, Int)]) -> Int {
+  if pairs.first_where(pair => pair.0 == value) is some(pair) { pair.1 } else { value }
+}
+
+// This is none if the renaming is refused.
+pub fn Listed.renamed(self, pairs: [(Int, Int)]) -> Listed? {
+  olds = pairs.map(pair => pair.0)
+  values = @values.map(value => new_name(value, pairs))
+  if olds.any(value => not @values.has(value)) { return none }
+  if not repeats(olds).is_empty() or not repeats(values).is_empty() { return none }
+
+  renamed = @with_values(values, @off_scale.map(value => new_name(value, pairs)), @is_ordered)
+  if disagree([self, renamed]) { return none }
+  if @is_ordered and ordered_union([@scale(), renamed.scale()]) is none { return none }
+  renamed
+}
+
+pub fn repeats(values: [Int]) -> List<Int> {
+  values.filter(value => values.count(other => other == value) > 1)
+}
+
 fn Listed.with_values(self, values: [Int], off_scale: [Int], is_ordered: Bool) -> Listed {
   lost = @values.filter(value => not values.has(value))
   closes = lost.any(value => @off_scale.has(value)) or (is_ordered and not lost.is_empty())
