@@ -72,6 +72,13 @@ fn half_off_scale(edit watch: Stopwatch) {
   )
   watch.lap("trim that book", column.tally().trim().target == book)
   watch.lap("lump that book", column.tally().lump_rare(2, "other").target.size() == count / 2 + 1)
+
+  pairs: List<(Text, Text)> = List.filled_by(count, at => ("value {at}", "value {at + 2}"))
+  renamed = book.rename(pairs).apply(column)
+  watch.lap(
+    "rename all of that book",
+    renamed.numbers() == column.numbers() and renamed.book().values()[..count - 2] == values[2..],
+  )
 }
 
 // Each book's values have to wait for those of all the books after it.

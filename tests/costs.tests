@@ -192,3 +192,14 @@ test "a request can tidy a large book that's half off-scale" {
 
   expect recoded.book().size() == size
 }
+
+test "a request can rename every value of a large book, and recode its column" {
+  column = if each(false, true) { half_marked(0, count) } else { column_of(0, count) }
+
+  // With the smaller shift, nearly every new name is another pair's old value.
+  shift = each(2, count)
+  pairs = numbers(0, count).map(value => (value, value + shift))
+  renamed = tasks.isolated(as_in_a_request, f: () => column.book().rename(pairs).apply(column))
+  expect renamed.book().values() == numbers(shift, count + shift)
+  expect renamed.numbers() == column.numbers()
+}
