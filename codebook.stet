@@ -16,6 +16,7 @@ part parts/off_scale
 part parts/guesses
 part parts/merge
 part proofs/lump
+part proofs/rename
 part proofs/merge
 
 import ./packed { Packed }

@@ -5,7 +5,7 @@
 // would then have to prove the same guards without the claims that they rest on, and would fail.
 must only panic explicitly
 
-import ./codebook { Book, Column, Guess, Recoding, Tally, marks_follow_from_values }
+import ./codebook { Book, Column, Guess, Recoding, Tally, marks_follow_from_values, new_name }
 
 // Any rows that a book accepts come back from what README.md says to save.
 pub fn saved_and_loaded(book: Book<Text>, rows: [Text?]) -> Column<Text> {
@@ -107,6 +107,13 @@ pub proof fn lumped_and_grown(book: Book<Text>, values: [Text], into: Text, grow
   if book.lump(values, into) returns lumping { regrouped_and_grown(lumping, into, grown) }
 }
 
+// And for renaming.
+pub proof fn renamed_and_grown(book: Book<Text>, pairs: [(Text, Text)], grown: Book<Text>) {
+  claim if book.rename(pairs) returns renaming and grown.grew_from(renaming.target) {
+    not contradicts(grown, book) and keeps_sides(grown, book)
+  }
+}
+
 // Nor does a value change sides in a union.
 pub proof fn united_and_grown(books: [Book<Text>], grown: Book<Text>) {
   claim if Book.unite(books) returns union and grown.grew_from(union.book) {
@@ -117,19 +124,18 @@ pub proof fn united_and_grown(books: [Book<Text>], grown: Book<Text>) {
 // A value that's in both books recodes to itself, so it's still in its place among the others.
 proof fn regrouped_and_grown(lumping: Recoding<Text>, into: Text, grown: Book<Text>) {
   require lumping.is_regrouping()
-  require every value in lumping.source.values() {
-    lumping.becomes(value) == value or lumping.becomes(value) == into
-  }
+  require lumps_only_into(lumping, into)
 
   claim if grown.grew_from(lumping.target) { not contradicts(grown, lumping.source) }
   claim if grown.grew_from(lumping.target) { keeps_sides(grown, lumping.source) }
 }
 
 // Lumping only costs a book its order if the lump is on-scale, and some other on-scale value lies
-// between two on-scale ones that are merged. `lump` and `lump_rare` both claim what the first line
-// requires.
-pub proof fn neighbors_keep_order(lumping: Recoding<Text>) {
+// between two on-scale ones that are merged. `lump` and `lump_rare` both claim what the first two
+// lines require.
+pub proof fn neighbors_keep_order(lumping: Recoding<Text>, into: Text) {
   require lumping.is_regrouping() and lumping.numbers_in_turn()
+  require lumps_only_into(lumping, into)
   require lumping.source.order == :ordered
 
   claim (lumping.target.order == :ordered) == merges_only_neighbors(lumping)
@@ -158,6 +164,80 @@ proof fn no_change_of_places(lumping: Recoding<Text>, low: Int, high: Int) {
     and 0 <= low < high < lumping.table.size
 
   claim not changes_places(lumping, low, high)
+}
+
+// If a book can be renamed, so can any of its columns. Each row keeps its number, and only the
+// listed answers change, each to its own new name.
+pub fn renamed(column: Column<Text>, pairs: [(Text, Text)]) -> Column<Text>? {
+  claim succeeds and (result is not none) == (column.book().rename(pairs) returns _)
+  claim if succeeds and result is some(after) { after.numbers() == column.numbers() }
+  claim if succeeds and result is some(after) {
+    after.size() == column.size() and every row in 0..column.size() {
+      (every pair in pairs {
+        if column.value(row) == some(pair.0) { after.value(row) == some(pair.1) }
+      })
+        and (after.value(row) == column.value(row)
+          or any pair in pairs { column.value(row) == some(pair.0) })
+    }
+  }
+
+  renaming = column.book().rename(pairs) catch _ { return none }
+  renaming.apply(column)
+}
+
+// The sequence of the pairs never changes the new book, or whether renaming succeeds.
+pub proof fn pairs_in_any_sequence(
+  book: Book<Text>,
+  pairs: [(Text, Text)],
+  shuffled: [(Text, Text)],
+) {
+  require is_permutation(pairs, shuffled)
+
+  claim (book.rename(pairs) succeeds) == (book.rename(shuffled) succeeds)
+  claim if book.rename(pairs) returns first and book.rename(shuffled) returns second {
+    first.target == second.target
+  }
+
+  permutation_distinct(pairs, shuffled, pair => pair.0)
+  permutation_all(pairs, shuffled, pair => book.has(pair.0))
+  permutation_all(shuffled, pairs, pair => book.has(pair.0))
+  if pairs.all_distinct(pair => pair.0) {
+    same_pairs_same_names(pairs, shuffled)
+    same_names_same_faults(book, pairs, shuffled)
+    if book.rename(pairs) returns first and book.rename(shuffled) returns second {
+      same_names_same_book(first, second)
+    }
+  }
+}
+
+proof fn same_pairs_same_names(pairs: [(Text, Text)], shuffled: [(Text, Text)]) {
+  require is_permutation(pairs, shuffled) and pairs.all_distinct(pair => pair.0)
+
+  claim every value: Text { new_name(value, pairs) == new_name(value, shuffled) }
+
+  permutation_has_same_items(pairs, shuffled)
+}
+
+proof fn same_names_same_faults(book: Book<Text>, pairs: [(Text, Text)], others: [(Text, Text)]) {
+  require every value: Text { new_name(value, pairs) == new_name(value, others) }
+
+  claim book.merges_any(pairs) == book.merges_any(others)
+  claim book.switches_any(pairs) == book.switches_any(others)
+  claim book.reverses_any(pairs) == book.reverses_any(others)
+}
+
+proof fn same_names_same_book(first: Recoding<Text>, second: Recoding<Text>) {
+  require first.source == second.source
+    and every value: Text { first.becomes(value) == second.becomes(value) }
+  require first.keeps_codes() and first.closes_as_needed()
+  require second.keeps_codes() and second.closes_as_needed()
+
+  claim first.target == second.target
+
+  prove first.target.values() == second.target.values()
+  prove first.target.has_same_off_scale(second.target)
+
+  same_books(first.target, second.target)
 }
 
 // Once two columns' books are united, the columns can always be joined, and no answer changes.
@@ -349,6 +429,12 @@ pub spec fn ranks_below(column: Column<Text>, i: Int, j: Int) -> Bool {
     and column.value(i) is some(a)
     and column.value(j) is some(b)
     and column.book().ranks_below(a, b)
+}
+
+pub spec fn lumps_only_into(lumping: Recoding<Text>, into: Text) -> Bool {
+  every value in lumping.source.values() {
+    lumping.becomes(value) == value or lumping.becomes(value) == into
+  }
 }
 
 pub spec fn merges_only_neighbors(lumping: Recoding<Text>) -> Bool {
