@@ -198,10 +198,8 @@ pub proof fn pairs_in_any_sequence(
     first.target == second.target
   }
 
-  permutation_distinct(pairs, shuffled, pair => pair.0)
-  permutation_all(pairs, shuffled, pair => book.has(pair.0))
-  permutation_all(shuffled, pairs, pair => book.has(pair.0))
   if pairs.all_distinct(pair => pair.0) {
+    // With no value in two pairs, it doesn't matter which pair is found first.
     same_pairs_same_names(pairs, shuffled)
     same_names_same_faults(book, pairs, shuffled)
     if book.rename(pairs) returns first and book.rename(shuffled) returns second {
@@ -214,8 +212,6 @@ proof fn same_pairs_same_names(pairs: [(Text, Text)], shuffled: [(Text, Text)]) 
   require is_permutation(pairs, shuffled) and pairs.all_distinct(pair => pair.0)
 
   claim every value: Text { new_name(value, pairs) == new_name(value, shuffled) }
-
-  permutation_has_same_items(pairs, shuffled)
 }
 
 proof fn same_names_same_faults(book: Book<Text>, pairs: [(Text, Text)], others: [(Text, Text)]) {

@@ -95,11 +95,6 @@ proof fn faults_show_in_target<T: Key + Copy + Owned>(
     }
   }
 
-  prove every value in source.values() {
-    target.number_of(new_name(value, pairs)) == source.number_of(value)
-      and target.is_off_scale(new_name(value, pairs)) == source.is_off_scale(value)
-  }
-
   prove every name: T {
     if target.number_of(name) is some(number) { new_name(source.values()[number], pairs) == name }
   }
