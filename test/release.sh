@@ -45,6 +45,12 @@ not high, high, refused, unsure
 lower, ?, higher, ?
 END
 
+readme_example 4 > src/main.stet
+release_prints <<'END'
+poor < good < great
+great, ?, good, poor
+END
+
 # Every call, on types that the package's own proofs don't use.
 cat > src/main.stet <<'END'
 import local/codebook { Book, Column, Guess, Tally }
