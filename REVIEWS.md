@@ -19,3 +19,28 @@ These follow README.md, but could hurt a user.
 4. **Stored numbers load under the wrong book.** A `low` that was stored with `low < medium < high` loads as `high` with `high < low`. Nothing in the saved numbers identifies their book.
 5. **In JavaScript, single codes are slow even when they share a book.** Comparing or recoding each code of a book took 0.35 s for 10,000 values, and 6 s for 40,000. A native build does a million in about half a second or less. NOTES.md accepts this cost only for books that were built apart.
 6. **A union reopens a trimmed book,** which you've already accepted. Trim `low` and an off-scale `refused` from `low < medium < high`, unite with an empty open book, and add both again. The scale is now `medium < high < low < refused`.
+
+## 2027-01-08, at bc6bd33
+**One small bug found.** No answer is lost or changed by it.
+
+### The bug
+**An ordered union can break a tie the other way from what NOTES.md says.**
+- **Input:** unite the ordered books `z`, `a < y` and `b < y < z`.
+- **Right answer:** `a < b < y < z`. NOTES.md says "Where several ordered books put values below the same one, those of the earliest of them go first." Two books put a value below `y`, and the earlier one's is `a`. That order also meets every rule in README.md.
+- **What it did:** `b < a < y < z`, with the guess (`b`, `a`). That respects every book, but `a` and `b` have each other's numbers.
+
+The sentence may be what's wrong. The ticket in 737cbe0 asked that unions keep their results. And the sentence can't always hold: `b`, `a < z` and `b < z` unite as `b < a < z`, as README.md's rule about first appearance requires.
+
+### What I tried
+All of it was from separate projects that import the package, and where the last review didn't look.
+- Every list of up to four ordered, nonempty books over four values (710,233, apart from the values' names), against a search of all possible orders, and again with off-scale values mixed in. The orders were allowed ones, and the conflicts, guesses and tables were right.
+- Wasm, which runs here when the caller is built with `--lib wasm`. 20,000 drawn steps for each of 20 types of value gave the same answers as for Int, and the same natively, in JavaScript and in Wasm. The types included `()`, `Bool??`, ranged Ints, u64 past 2^53, i128, bytes, dates, big integers, Box and Frozen.
+- A real server on four cores, with 3,000 requests from 16 callers at once. Each pushed to one shared column, and then grew, united and trimmed its own copy. No row was lost, and no copy's new value got into the shared book.
+- Up to a million values in a caller's own loops: reading between pushes, sorting by `compare`, loading in pieces on several cores, returning a union from a task, printing a huge conflict, and keys that differ only in their high bits. None took 2 s. Memory stayed level over three million small jobs that included failures.
+- More ways around the check of books, by wrapper records, `..`, `swap`, JSON and editing `values()` or `table`. None compiles. Saving through JSON as README.md says, and pushing a column's own value, both work.
+
+### For the owner to decide
+These follow the rules, but could hurt a user.
+1. **Trimming and then lumping can put an off-scale value on the scale.** Take `low < medium < high` with an off-scale `other`, and the rows `low`, `medium`, `medium`, `high`, `high`. Trim and then `lump_rare(2, "other")`, the sequence in README.md's first example. The book is now `other < medium < high`, and `compare` says that `other` is lower than `high`. With one row of `other` in the data, it stays off the scale. Rule 10 covers one step at a time, but README.md names only a second renaming and a reopening union as ways around it.
+2. **README.md's way to place a new value fails once the value is in the book.** Encoding `medium` with the open `low < high` puts it at the top. "To put it elsewhere, unite the book with one that shows its place" then fails with `OrderConflict` for `low < medium < high`. `recoding_to` that book works.
+3. **A message hides an empty or padded value.** Encoding an empty text with a closed book says " isn't in the code book". Encoding `low` with a space after it says "low  isn't in the code book", of a book that has `low`. Survey files often have both.
