@@ -1,7 +1,7 @@
 # Notes
 
 ## Open questions about the spec
-- Should a renaming be allowed to turn two names around, or to move a name on or off the scale? It counts as lumping, so rules 7 and 10 forbid both, though its ticket lists neither as a failure. For now the rules win, and just those renamings are refused: swapping `low` and `high` in an ordered book, say, or swapping `low` and an off-scale `refused`. Two renamings, by way of unused names, can still do either. Allowing it in one would mean exempting renaming from those two rules.
+None.
 
 ## Rules that must always hold
 1. Each value in a book has one code, and the codes run from 0 with no gaps. Adding a value changes no other code, and a closed book takes no new value.
@@ -23,7 +23,7 @@
 - Off-scale values keep their places in the list, and are coded, stored, counted, matched and trimmed like any other.
 - A new value in an open book is on-scale, and in an ordered one it goes at the top.
 - Two books are the same only if the same values are off-scale. In a recoding, the target says which are.
-- A grown book is a different book. The costs of adding values singly, of keeping many versions, and of comparing single codes of books that were built apart are accepted.
+- A grown book is a different book. The costs of adding values singly, of keeping many versions, and of comparing single codes of books that were built apart are accepted. So is that of a large book's single codes outside a native build, even if they share it.
 - Failures hold the values at fault. It's accepted that a program which lists all of a call's failures needs an edit when there's a new one.
 - Ordered and unordered books can't be united. Nor can books that have a value off-scale in one and on-scale in another. Those are checked in that sequence, and before any order conflict.
 - An ordered union has the order, guesses or conflict that its books would give without their off-scale values. It lists those after the scale, as they first appear.
@@ -41,6 +41,8 @@
 - A renamed value keeps its code, and stays on or off the scale. An ordered book stays ordered, and a closed one may take new names. An open one closes as it does for lumping, where a value is lost if the new book doesn't have that name.
 - Renaming a value to itself is harmless, and no pairs give the same book.
 - Renaming never merges. It fails, in this sequence, for an old value that the book lacks (unknown), an old value in two pairs even if they agree (repeated), a name that two values would end up with (repeated), a name that would move on or off the scale, and two names that would rank the other way round.
+- A renaming never turns two names around, or moves one on or off the scale. Two renamings, by way of unused names, can do either.
+- It's accepted that books match a reused name by its spelling, and that stored numbers don't identify their book.
 - Renaming every value of a large book doesn't take quadratic time.
 - A book that loses an off-scale value to a trim or a lump is closed, even if it's unordered. It's accepted that a union with another open book reopens it without remembering what was lost.
 - Recoding never adds a value to its target, even an open one. A row whose value has no new code is refused.
