@@ -99,3 +99,18 @@ test "lumping an off-scale value away closes even an unordered book" {
   expect colors.lump(["refused"], "red").target == book("red green", :unordered, :closed)
   expect colors.lump(["red"], "refused").target == book("green refused*", :unordered, :open)
 }
+
+fn with_other_unused() -> Column<Text> {
+  Column.encode(book("low medium high other*"), ["low", "medium", "medium", "high", "high"])
+}
+
+test "an off-scale name that was trimmed is new to the book, so a lump puts it on the scale" {
+  trimmed = with_other_unused().tally().trim().apply(with_other_unused())
+  expect trimmed.tally().lump_rare(2, "other").target == book("other medium high")
+}
+
+test "lumping before trimming keeps that name off the scale" {
+  lumped = with_other_unused().tally().lump_rare(2, "other").apply(with_other_unused())
+  trimmed = lumped.tally().trim().apply(lumped)
+  expect trimmed.book() == book("medium high other*") and trimmed.numbers() == [2, 0, 0, 1, 1]
+}
