@@ -33,6 +33,7 @@ None.
 - An unordered union lists values as they first appear, off-scale or not. The union of no books is empty, unordered and closed.
 - A conflict reports one circle of rankings, with at most one from each book, even if there are others.
 - Lumping gives up a book's order just if the lump is on-scale, and an on-scale value that's left out lies between two on-scale values that end up in it.
+- A book knows only the names that it has now, and a name that it has lost is new to it. So rules 7 and 10 compare a book only with those that it was made from.
 - A lump may be a new value even in a closed book.
 - If the book already has the lump's value, that stays on or off the scale. A new lump is off-scale if any value put in it is.
 - An on-scale lump takes the place of the first on-scale value that ends up in it, and an off-scale lump that of the first off-scale one. If the book already has the lump's value, its rows count toward the lump. If nothing is rare, no lump is added.

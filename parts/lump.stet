@@ -31,6 +31,9 @@ pub fn Book.lump(self, values: [T], into: T) -> Recoding<T> fails UnknownValue<T
 
 // Lumps the values that fewer than `min_count` rows use, as Book.lump does. That includes the
 // unused ones, unless they're trimmed first, but never an off-scale one.
+//
+// If `into` is off-scale, lump before trimming. A book that has lost that name takes it as a new
+// one, on the scale.
 pub fn Tally.lump_rare(self, min_count: Int, into: T) -> Recoding<T> {
   claim result.source == @book() and result.is_regrouping() and result.numbers_in_turn()
   claim every value in @book().values() {

@@ -47,6 +47,12 @@ END
 
 readme_example 4 > src/main.stet
 release_prints <<'END'
+["other", "medium", "high"], off-scale: []
+["medium", "high", "other"], off-scale: ["other"]
+END
+
+readme_example 5 > src/main.stet
+release_prints <<'END'
 poor < good < great
 great, ?, good, poor
 END
