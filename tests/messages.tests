@@ -1,6 +1,7 @@
 import codebook { DifferentBooks, DifferentSizes, DroppedValue, MixedOrder, NoOrder }
 import codebook { MixedScale, OffScaleValue, RepeatedValue, UnknownNumber, UnknownValue }
-import codebook { ReversedOrder, SwitchedSide }
+import codebook { Book, Column, ReversedOrder, SwitchedSide }
+import ./starred { book }
 
 test "each refusal says what's wrong" {
   value: Text = "tea"
@@ -20,4 +21,42 @@ test "each refusal says what's wrong" {
   expect "{SwitchedSide { value }}" == "renaming would move tea on or off the scale"
   expect "{ReversedOrder { lower: 1, higher: 2 }}"
     == "1 ranks below 2, and renaming would turn them around"
+}
+
+fn refusal<R, E: Shown>(call: fn() -> R fails E) -> Text {
+  _ = call() catch e { return "{e}" }
+  panic("the call should have been refused")
+}
+
+test "an answer that's empty, padded or ends in a carriage return can be seen in its message" {
+  (answer, message) = each(
+    ("", `"" isn't in the code book`),
+    ("low ", `"low " isn't in the code book`),
+    ("high\r", `"high\x0d" isn't in the code book`),
+  )
+  expect refusal(() => Column.encode(book("low high"), [answer])) == message
+  expect Column.encode(book("low high"), [answer]) fails UnknownValue { value: answer }
+}
+
+test "an integer is bare in a message" {
+  expect refusal(() => Column.encode(Book<Int>.new([1, 2], :ordered, :closed), [9]))
+    == "9 isn't in the code book"
+}
+
+test "an off-scale empty text can be seen in its messages" {
+  marked = Book<Text>.new_with_off_scale(["low", ""], :ordered, :closed, [""])
+  empty = marked.code_of("") else panic("the book has it")
+  expect refusal(() => empty.compare(empty)) == `"" is off the scale, so it has no rank`
+  expect refusal(() => Book.unite([marked, Book<Text>.new(["low", ""], :ordered, :closed)]))
+    == `"" is off-scale in book 0, but on-scale in book 1`
+  expect refusal(() => marked.rename([("low", ""), ("", "low")]))
+    == `renaming would move "low" on or off the scale`
+}
+
+test "a dropped value, and two names that would be turned around, are quoted" {
+  padded = Column.encode(book("", :ordered, :open), ["low "])
+  expect refusal(() => padded.book().recoding_to(book("low high")).apply(padded))
+    == `"low " is in use, but has no code in the new code book`
+  expect refusal(() => book("low high").rename([("low", "high"), ("high", "low")]))
+    == `"low" ranks below "high", and renaming would turn them around`
 }
