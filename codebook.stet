@@ -15,6 +15,7 @@ part parts/union
 part parts/off_scale
 part parts/guesses
 part parts/merge
+part parts/shown
 part proofs/lump
 part proofs/rename
 part proofs/merge

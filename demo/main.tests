@@ -10,6 +10,6 @@ test "the two years are joined and tidied" {
     "United: zero 1, low 1, medium 2, high 3, extreme 0",
     "Trimmed: zero 1, low 1, medium 2, high 3",
     "Lumped: low or zero 2, medium 2, high 3",
-    "Refused: the code books' orders conflict: book 0 has low below high, and book 1 has high below low",
+    `Refused: the code books' orders conflict: book 0 has "low" below "high", and book 1 has "high" below "low"`,
   ]
 }

@@ -40,11 +40,11 @@ pub data RepeatedValue<T: Owned> { value: T }
 pub data UnknownValue<T: Owned> { value: T }
 
 pub RepeatedValue<T: Shown + Owned> is Shown {
-  fn text(self) -> Text { "{@value} is listed twice" }
+  fn text(self) -> Text { "{shown(@value)} is listed twice" }
 }
 
 pub UnknownValue<T: Shown + Owned> is Shown {
-  fn text(self) -> Text { "{@value} isn't in the code book" }
+  fn text(self) -> Text { "{shown(@value)} isn't in the code book" }
 }
 
 // Numbers the values from 0, in the order given. A repeat is refused, since skipping it would shift

@@ -22,7 +22,7 @@ pub NoOrder is Shown {
 }
 
 pub OffScaleValue<T: Shown + Owned> is Shown {
-  fn text(self) -> Text { "{@value} is off the scale, so it has no rank" }
+  fn text(self) -> Text { "{shown(@value)} is off the scale, so it has no rank" }
 }
 
 pub fn Book.code_of(self, value: T) -> Code<T>? {

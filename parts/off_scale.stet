@@ -7,7 +7,7 @@ pub data MixedScale<T: Owned> { value: T, off_scale_in: Int, on_scale_in: Int }
 
 pub MixedScale<T: Shown + Owned> is Shown {
   fn text(self) -> Text {
-    "{@value} is off-scale in book {@off_scale_in}, but on-scale in book {@on_scale_in}"
+    "{shown(@value)} is off-scale in book {@off_scale_in}, but on-scale in book {@on_scale_in}"
   }
 }
 

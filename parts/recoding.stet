@@ -19,7 +19,9 @@ type Change<T: Key + Copy + Owned> = nothing | lumping(Lump<T>) | renaming(Map<T
 pub data DroppedValue<T: Owned> { value: T }
 
 pub DroppedValue<T: Shown + Owned> is Shown {
-  fn text(self) -> Text { "{@value} is in use, but has no code in the new code book" }
+  fn text(self) -> Text {
+    "{shown(@value)} is in use, but has no code in the new code book"
+  }
 }
 
 // Matches up two books by their values. This is also how to reorder a book, give it an order or

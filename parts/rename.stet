@@ -7,12 +7,12 @@ pub data SwitchedSide<T: Owned> { value: T }
 pub data ReversedOrder<T: Owned> { lower: T, higher: T }
 
 pub SwitchedSide<T: Shown + Owned> is Shown {
-  fn text(self) -> Text { "renaming would move {@value} on or off the scale" }
+  fn text(self) -> Text { "renaming would move {shown(@value)} on or off the scale" }
 }
 
 pub ReversedOrder<T: Shown + Owned> is Shown {
   fn text(self) -> Text {
-    "{@lower} ranks below {@higher}, and renaming would turn them around"
+    "{shown(@lower)} ranks below {shown(@higher)}, and renaming would turn them around"
   }
 }
 

@@ -19,7 +19,8 @@ pub data MixedOrder {}
 
 pub OrderConflict<T: Shown + Owned> is Shown {
   fn text(self) -> Text {
-    rankings = @rankings.map(each => "book {each.book} has {each.lower} below {each.higher}")
+    rankings =
+      @rankings.map(each => "book {each.book} has {shown(each.lower)} below {shown(each.higher)}")
     "the code books' orders conflict: {rankings.join(", and ")}"
   }
 }

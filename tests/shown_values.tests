@@ -51,9 +51,10 @@ test "a character is shown as in a list, unless it's a control character that a 
   }
 }
 
-test "a text isn't cut short, and keeps its own brackets" {
+test "a value isn't cut short, and keeps its own brackets" {
   check_as_in_list("long ".repeat(10_000))
   check_shown<Text>("[[é]]", `"[[é]]"`)
+  check_shown([[1], [2]], "[[1], [2]]")
 }
 
 type Price = Decimal(2)

@@ -83,8 +83,8 @@ test "two books that disagree are reported by one pair of values" {
 test "three books can conflict though no two of them do" {
   message = united(["rock paper", "paper scissors", "scissors rock"]) catch e { "{e}" }
   expect message
-    == "the code books' orders conflict: book 0 has rock below paper, and "
-      + "book 1 has paper below scissors, and book 2 has scissors below rock"
+    == `the code books' orders conflict: book 0 has "rock" below "paper", and `
+      + `book 1 has "paper" below "scissors", and book 2 has "scissors" below "rock"`
 }
 
 test "an ordered book isn't united with an unordered one" {
