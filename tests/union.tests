@@ -150,3 +150,23 @@ test "mixing ordered and unordered books is refused before anything else" {
     book("high low refused", :unordered),
   ]) fails MixedOrder {}
 }
+
+const with_medium: List<Text?> = ["high", "medium", none, "low"]
+
+test "a value that went to the top of an open book is moved by recoding, and not by uniting" {
+  column = Column.encode(book("low high", :ordered, :open), with_medium)
+  scale = book("low medium high")
+  message = "{Book.unite([column.book(), scale]).book.values()}" catch e { "{e}" }
+  expect message
+    == `the code books' orders conflict: book 0 has "high" below "medium", and `
+      + `book 1 has "medium" below "high"`
+
+  recoding = column.book().recoding_to(scale)
+  expect recoding.table == [0, 2, 1] and recoding.apply(column).numbers() == [2, 1, none, 0]
+}
+
+test "uniting before a value is added puts it in its place" {
+  scale = Book.unite([book("low high", :ordered, :open), book("low medium high")]).book
+  expect scale == book("low medium high", :ordered, :open)
+  expect Column.encode(scale, with_medium).numbers() == [2, 1, none, 0]
+}
