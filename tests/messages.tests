@@ -60,3 +60,17 @@ test "a dropped value, and two names that would be turned around, are quoted" {
   expect refusal(() => book("low high").rename([("low", "high"), ("high", "low")]))
     == `"low" ranks below "high", and renaming would turn them around`
 }
+
+test "a name that two values would end up with isn't said to be listed twice" {
+  scale = book("low medium high")
+  expect refusal(() => scale.rename([("low", "medium")]))
+    == `renaming would give two values the name "medium"`
+  expect refusal(() => scale.rename([("low", "bad"), ("medium", "bad")]))
+    == `renaming would give two values the name "bad"`
+}
+
+test "a value that is listed twice, in a renaming or a new book, is said to be" {
+  expect refusal(() => book("low medium high").rename([("low", "medium"), ("low", "medium")]))
+    == `"low" is listed twice`
+  expect refusal(() => book("low high low")) == `"low" is listed twice`
+}
