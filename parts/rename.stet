@@ -35,14 +35,8 @@ pub fn Book.rename(self, pairs: [(T, T)]) -> Recoding<T>
     not @has(unknown.value) and any pair in pairs { pair.0 == unknown.value }
   }
 
-  claim (fails RepeatedValue) == (are_known and not is_one_to_one)
-  claim if fails RepeatedValue(repeated) {
-    if are_distinct {
-      @merges_into(repeated.value, pairs)
-    } else {
-      is_in_two(repeated.value, pairs)
-    }
-  }
+  claim (fails RepeatedValue) == (are_known and not are_distinct)
+  claim if fails RepeatedValue(repeated) { is_in_two(repeated.value, pairs) }
 
   claim (fails SwitchedSide) == (is_one_to_one and @switches_any(pairs))
   claim if fails SwitchedSide(switched) { @switches(switched.value, pairs) }
