@@ -42,7 +42,7 @@
 - Renaming counts as lumping each listed value under its new name, but all at once. Every pair speaks of the book as it was, so one's new name may be another's old value.
 - A renamed value keeps its code, and stays on or off the scale. An ordered book stays ordered, and a closed one may take new names. An open one closes as it does for lumping, where a value is lost if the new book doesn't have that name.
 - Renaming a value to itself is harmless, and no pairs give the same book.
-- Renaming never merges. It fails, in this sequence, for an old value that the book lacks (unknown), an old value in two pairs even if they agree (repeated), a name that two values would end up with (repeated), a name that would move on or off the scale, and two names that would rank the other way round.
+- Renaming never merges. It fails, in this sequence, for an old value that the book lacks (unknown), an old value in two pairs even if they agree (repeated), a name that two values would end up with (a failure of its own), a name that would move on or off the scale, and two names that would rank the other way round.
 - A renaming never turns two names around, or moves one on or off the scale. Two renamings, by way of unused names, can do either.
 - It's accepted that books match a reused name by its spelling, and that stored numbers don't identify their book.
 - Renaming every value of a large book doesn't take quadratic time.

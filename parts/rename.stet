@@ -1,10 +1,17 @@
 part of codebook
 
+// A name that a renaming would give to two values.
+pub data SharedName<T: Owned> { value: T }
+
 // A name that a renaming would move on or off the scale.
 pub data SwitchedSide<T: Owned> { value: T }
 
 // Two names that a renaming would rank the other way round, given as the old book ranks them.
 pub data ReversedOrder<T: Owned> { lower: T, higher: T }
+
+pub SharedName<T: Shown + Owned> is Shown {
+  fn text(self) -> Text { "renaming would give two values the name {shown(@value)}" }
+}
 
 pub SwitchedSide<T: Shown + Owned> is Shown {
   fn text(self) -> Text { "renaming would move {shown(@value)} on or off the scale" }
@@ -24,7 +31,7 @@ pub ReversedOrder<T: Shown + Owned> is Shown {
 // Like a lumped book, the new one never contradicts the old about a name that they both have. A
 // renaming that would is refused.
 pub fn Book.rename(self, pairs: [(T, T)]) -> Recoding<T>
-    fails UnknownValue<T> | RepeatedValue<T> | SwitchedSide<T> | ReversedOrder<T> {
+    fails UnknownValue<T> | RepeatedValue<T> | SharedName<T> | SwitchedSide<T> | ReversedOrder<T> {
   spec are_known = pairs.all(pair => @has(pair.0))
   spec are_distinct = pairs.all_distinct(pair => pair.0)
   spec is_one_to_one = are_known and are_distinct and not @merges_any(pairs)
@@ -37,6 +44,9 @@ pub fn Book.rename(self, pairs: [(T, T)]) -> Recoding<T>
 
   claim (fails RepeatedValue) == (are_known and not are_distinct)
   claim if fails RepeatedValue(repeated) { is_in_two(repeated.value, pairs) }
+
+  claim (fails SharedName) == (are_known and are_distinct and @merges_any(pairs))
+  claim if fails SharedName(name) { @merges_into(name.value, pairs) }
 
   claim (fails SwitchedSide) == (is_one_to_one and @switches_any(pairs))
   claim if fails SwitchedSide(switched) { @switches(switched.value, pairs) }
@@ -103,10 +113,13 @@ fn name_for<T: Key + Copy + Owned>(value: T, names: Map<T, T>) -> T {
 }
 
 // The book with these values in the places of its own.
-fn Book.with_values(self, values: [T]) -> Book<T> fails RepeatedValue<T> {
+fn Book.with_values(self, values: [T]) -> Book<T> fails SharedName<T> {
   proved require values.size == @size()
 
-  var draft = Book<T>.new(values, @order, @growth).draft()
+  var draft = Book<T>.new(values, @order, @growth).draft() catch repeated {
+    fail SharedName<T> { value: repeated.value }
+  }
+
   draft.marks = @listing.marks
   draft.close_if_lacking(self)
   draft.book()

@@ -1,6 +1,6 @@
 // Checks every way of marking some small books against the plain versions.
 import codebook { Book, Column, MixedScale, OrderConflict, RepeatedValue, ReversedOrder }
-import codebook { SwitchedSide, UnknownValue }
+import codebook { SharedName, SwitchedSide, UnknownValue }
 import ./plain { Listed }
 
 fn book_of(listed: Listed) -> Book<Int> {
@@ -121,7 +121,8 @@ fn check_renaming(listed: Listed, pairs: [(Int, Int)]) {
   olds = pairs.map(pair => pair.0)
   unknown = olds.filter(value => not listed.values.has(value))
   names = listed.values.map(value => plain.new_name(value, pairs))
-  repeated = if plain.repeats(olds).is_empty() { plain.repeats(names) } else { plain.repeats(olds) }
+  repeated = plain.repeats(olds)
+  merged = plain.repeats(names)
   scale = listed.scale().map(value => plain.new_name(value, pairs))
   switched =
     names.filter(name => listed.values.has(name) and listed.scale().has(name) != scale.has(name))
@@ -130,8 +131,9 @@ fn check_renaming(listed: Listed, pairs: [(Int, Int)]) {
     expect match e {
       UnknownValue(fault) => unknown.has(fault.value)
       RepeatedValue(fault) => unknown.is_empty() and repeated.has(fault.value)
-      SwitchedSide(fault) => (unknown + repeated).is_empty() and switched.has(fault.value)
-      ReversedOrder(fault) => (unknown + repeated + switched).is_empty()
+      SharedName(fault) => (unknown + repeated).is_empty() and merged.has(fault.value)
+      SwitchedSide(fault) => (unknown + repeated + merged).is_empty() and switched.has(fault.value)
+      ReversedOrder(fault) => (unknown + repeated + merged + switched).is_empty()
         and is_before(fault.lower, fault.higher, listed.scale())
         and is_before(fault.higher, fault.lower, scale)
     }

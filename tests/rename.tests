@@ -1,5 +1,5 @@
 import codebook { Book, Column, DifferentBooks, Order, RepeatedValue, ReversedOrder }
-import codebook { SwitchedSide, UnknownValue }
+import codebook { SharedName, SwitchedSide, UnknownValue }
 import ./starred { book }
 
 fn survey() -> Book<Text> { book("Low Refused* Medium High") }
@@ -72,8 +72,8 @@ test "an unordered book is closed only if it loses an off-scale name" {
 test "an unknown value, a value in two pairs and a name for two values are refused" {
   expect grades().rename([("awful", "bad")]) fails UnknownValue { value: "awful" }
   expect grades().rename([("poor", "bad"), ("poor", "bad")]) fails RepeatedValue { value: "poor" }
-  expect grades().rename([("poor", "fair")]) fails RepeatedValue { value: "fair" }
-  expect grades().rename([("poor", "bad"), ("fair", "bad")]) fails RepeatedValue { value: "bad" }
+  expect grades().rename([("poor", "fair")]) fails SharedName { value: "fair" }
+  expect grades().rename([("poor", "bad"), ("fair", "bad")]) fails SharedName { value: "bad" }
 }
 
 test "those are checked in that sequence, wherever their pairs are" {
@@ -82,6 +82,11 @@ test "those are checked in that sequence, wherever their pairs are" {
 
   twice_last: List<(Text, Text)> = [("poor", "bad"), ("fair", "bad"), ("fair", "bad")]
   expect grades().rename(twice_last) fails RepeatedValue { value: "fair" }
+}
+
+test "a name for two values is refused before one that would change sides or turn around" {
+  pairs: List<(Text, Text)> = [("Low", "High"), ("High", "Low"), ("Refused", "Medium")]
+  expect survey().rename(pairs) fails SharedName { value: "Medium" }
 }
 
 test "two names of an ordered book can't be turned around, even without a swap" {

@@ -1,6 +1,6 @@
 // Checks how every message shows the values that it names.
 import codebook { DroppedValue, MixedScale, OffScaleValue, OrderConflict, Ranking, RepeatedValue }
-import codebook { ReversedOrder, SwitchedSide, UnknownValue }
+import codebook { ReversedOrder, SharedName, SwitchedSide, UnknownValue }
 
 // test/messages.sh checks that this has every failure that holds a value.
 fn messages<T: Shown + Copy + Owned>(value: T) -> List<Text> {
@@ -12,6 +12,7 @@ fn messages<T: Shown + Copy + Owned>(value: T) -> List<Text> {
     "{OffScaleValue<T> { value }}",
     "{MixedScale<T> { value, off_scale_in: 0, on_scale_in: 1 }}",
     "{OrderConflict<T> { rankings: [ranking, ranking] }}",
+    "{SharedName<T> { value }}",
     "{SwitchedSide<T> { value }}",
     "{ReversedOrder<T> { lower: value, higher: value }}",
   ]
