@@ -37,6 +37,14 @@ test "the values below another are taken book by book, even if one of them appea
   expect united(["z", "b", "a z", "b z"]) == "a b z"
 }
 
+test "a value's lower ones are placed lowest first, whichever books have the others" {
+  expect united(["z", "a y", "b y z"]) == "b a y z" and guesses(["z", "a y", "b y z"]) == ["b a"]
+}
+
+test "a value that's been placed stays below those that are brought forward later" {
+  expect united(["b", "a z", "b z"]) == "b a z"
+}
+
 test "a later book settles what the first two leave open" {
   expect united(["low high", "low medium", "medium high"]) == "low medium high"
 }
