@@ -30,7 +30,7 @@
 - An ordered union has the order, guesses or conflict that its books would give without their off-scale values. It lists those after the scale, as they first appear.
 - A union's guess is part of the new book's order.
 - A union is open if any of its books is.
-- Where several ordered books put values below the same one, those of the earliest of them go first. So `z`, `b`, `a < z` and `b < z` unite as `a < b < z`.
+- An ordered union places on-scale values as they first appear. Before one is placed, each book that has it, earliest first, has its lower values placed in the same way, lowest first. So `z`, `a < y` and `b < y < z` unite as `b < a < y < z`, while `z`, `b`, `a < z` and `b < z` unite as `a < b < z`. Stored numbers depend on this.
 - An unordered union lists values as they first appear, off-scale or not. The union of no books is empty, unordered and closed.
 - A conflict reports one circle of rankings, with at most one from each book, even if there are others.
 - Lumping gives up a book's order just if the lump is on-scale, and an on-scale value that's left out lies between two on-scale values that end up in it.
