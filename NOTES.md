@@ -1,8 +1,5 @@
 # Notes
 
-## Open questions about the spec
-- Should a message escape the control characters that a printed list doesn't? A list leaves DEL and U+0080 to U+009F as they are, and any in the text of a type that words itself. So showing a value just as a list does would break rule 13. For now the rule wins, and those are escaped too, as `\x7f` is.
-
 ## Rules that must always hold
 1. Each value in a book has one code, and the codes run from 0 with no gaps. Adding a value changes no other code, and a closed book takes no new value.
 2. Recoding never changes an answer, unless I asked for it to be lumped.
@@ -16,7 +13,7 @@
 10. A value that's in a book both before and after a union, trim or lump is off-scale in both or in neither, whatever I then add to the new book.
 11. After renaming, each row has the same number as before, and only the answers that I listed have changed, each to its own new name.
 12. The sequence of the pairs never changes the new book, or whether renaming succeeds.
-13. A message shows where each text that it names begins and ends, and any control character in it.
+13. A message shows where each text that it names begins and ends, and escapes every control character, even one that a printed list leaves alone.
 
 ## Other rules
 - Floats aren't values. A value has to be usable as a Map's key, as a Decimal is.
