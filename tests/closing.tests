@@ -82,3 +82,14 @@ test "trimming an off-scale value closes even an unordered book" {
   expect trimmed == starred.book("red green", :unordered, :closed)
   expect Column.encode(trimmed, ["refused"]) fails UnknownValue { value: "refused" }
 }
+
+test "a union reopens a trimmed book, which doesn't remember what it lost" {
+  survey = starred.book("low medium high refused*", :ordered, :open)
+  trimmed = Column.encode(survey, ["medium", "high"]).tally().trim().target
+  expect trimmed == starred.book("medium high")
+
+  var column = Column.new(Book.unite([trimmed, Book<Text>.empty(:ordered, :open)]).book)
+  column.push("low")
+  column.push("refused")
+  expect column.book() == starred.book("medium high low refused", :ordered, :open)
+}

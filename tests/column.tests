@@ -44,3 +44,14 @@ test "a value that is itself none isn't a missing row" {
   column = Column.encode(Book<Int?>.empty(:unordered, :open), [some(nothing), none])
   expect column.numbers() == [0, none]
 }
+
+test "stored numbers load with any book that's large enough, since they don't identify their own" {
+  numbers = Column.encode(scale(), ["low", none]).numbers()
+  expect numbers == [0, none]
+
+  other = Book<Text>.new(["high", "low"], :ordered, :closed)
+  expect Column.from_numbers(other, numbers).values() == ["high", none]
+
+  message = "{Column.from_numbers(other, [0, none, 2]).size()}" catch e { "{e}" }
+  expect message == "row 2 has the code 2, which isn't in the code book"
+}

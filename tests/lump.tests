@@ -114,3 +114,21 @@ test "lumping before trimming keeps that name off the scale" {
   trimmed = lumped.tally().trim().apply(lumped)
   expect trimmed.book() == book("medium high other*") and trimmed.numbers() == [2, 0, 0, 1, 1]
 }
+
+fn mixed_survey() -> Book<Text> { book("refused* low unsure* medium high", :ordered, :open) }
+
+test "off-scale values that join an on-scale lump have no say in its place or the order" {
+  lumping = mixed_survey().lump(["refused", "unsure", "medium"], "high")
+  expect lumping.target == book("low high") and lumping.table == [1, 0, 1, 1, 1]
+  expect lumping.apply(Column.encode(mixed_survey(), ["unsure", "low", none, "refused"])).values()
+    == ["high", "low", none, "high"]
+
+  around_medium = mixed_survey().lump(["refused", "unsure", "low"], "high")
+  expect around_medium.target == book("high medium", :unordered)
+  expect around_medium.table == [0, 0, 0, 1, 0]
+}
+
+test "a value that's chosen twice is lumped once" {
+  lumping = book("low medium high", :ordered, :open).lump(["low", "medium", "low"], "lower")
+  expect lumping.target == book("lower high") and lumping.table == [0, 0, 1]
+}

@@ -116,3 +116,21 @@ test "a scale that was labeled backward can be mended in two renamings" {
   halfway = book("high low").rename([("high", "first"), ("low", "second")]).target
   expect halfway.rename([("first", "low"), ("second", "high")]).target == book("low high")
 }
+
+test "two renamings can move a name on or off the scale, and no row's number changes" {
+  column = Column.encode(book("yes no refused*", :ordered, :open), ["no", none, "refused", "yes"])
+  halfway = column.book().rename([("no", "a"), ("refused", "b")]).apply(column)
+  renamed = halfway.book().rename([("a", "refused"), ("b", "no")]).apply(halfway)
+  expect renamed.book() == book("yes refused no*")
+  expect renamed.values() == ["refused", none, "no", "yes"]
+  expect renamed.numbers() == [1, none, 2, 0]
+}
+
+test "the old book and the new one match a reused name by its spelling" {
+  before = book("poor fair good")
+  after = before.rename([("fair", "good"), ("good", "great")]).target
+  union = Book.unite([before, after])
+  expect union.book == book("poor fair good great") and union.guesses.is_empty()
+  expect union.recodings[0].table == [0, 1, 2] and union.recodings[1].table == [0, 2, 3]
+  expect before.recoding_to(after).table == [0, none, 1]
+}

@@ -178,3 +178,19 @@ test "uniting before a value is added puts it in its place" {
   expect scale == book("low medium high", :ordered, :open)
   expect Column.encode(scale, with_medium).numbers() == [2, 1, none, 0]
 }
+
+test "a file can be loaded in pieces, even if one has only a missing row" {
+  empty = Book<Text>.empty(:unordered, :open)
+  pieces = [
+    Column.encode(empty, ["tea", none, "milk"]),
+    Column.encode(empty, [none]),
+    Column.encode(empty, ["coffee", "tea"]),
+  ]
+  union = Book.unite(pieces.map(piece => piece.book()))
+  expect union.book == book("tea milk coffee", :unordered, :open)
+  expect union.recodings.map(recoding => recoding.table) == [[0, 1], [], [2, 0]]
+
+  var joined = Column.new(union.book)
+  for at, piece in pieces { joined.append(union.recodings[at].apply(piece)) }
+  expect joined.numbers() == [0, none, 1, none, 2, 0]
+}
