@@ -47,6 +47,11 @@ fn Draft.book(take self) -> Book<T> {
   }
 }
 
+fn Draft.reserve(edit self, count: Size) {
+  @listed.reserve(count)
+  @numbers.reserve(count)
+}
+
 // Gives a new value the next number, even if the book is to be closed.
 fn Draft.include(edit self, value: T) {
   claim @listed == if (old @listed).has(value) { old @listed } else { old @listed + [value] }

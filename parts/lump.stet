@@ -50,55 +50,119 @@ fn Book.lumped(self, lump: Lump<T>) -> Recoding<T> {
   claim result.source == self and result.is_regrouping() and result.numbers_in_turn()
   claim every value: T { result.becomes(value) == lump.applied_to(value) }
 
-  is_lump_off_scale = if @has(lump.into) {
-    @is_off_scale(lump.into)
-  } else {
-    @values().any(value => @is_off_scale(value) and lump.values.has(value))
-  }
+  // For each number, whether its value ends up in the lump.
+  is_lumped = @values().map(value => lump.values.has(value) or value == lump.into)
+  is_lump_off_scale = @puts_lump_off_scale(lump.into, is_lumped)
+  kept = @kept_numbers(is_lumped, is_lump_off_scale)
+  table = lumping_table(is_lumped, kept)
 
-  var target = Draft<T>.empty(:unordered, @growth), table = List<Int?>()
-  var keeps_ranks = true, last_rank = 0
-  for at, value in @values() {
-    invariant target.order == :unordered and target.growth == @growth and table.size == at
-    invariant @is_placed(table, lump, is_lump_off_scale, target.book()) and is_in_turn(table)
-    invariant keeps_ranks == @has_rising_ranks(table)
-    invariant if keeps_ranks { @is_top_rank(last_rank, table) }
+  keeps_order = @order == :ordered and (is_lump_off_scale or @has_rising_ranks(table))
+  order: Order = if keeps_order { :ordered } else { :unordered }
+  target = @lumped_book(lump.into, is_lumped, kept, order)
 
-    new = lump.applied_to(value)
-    if @is_marked(at) != is_lump_off_scale and new == lump.into {
-      // It changes sides, so it has no say in where the lump goes. Its entry is filled in below.
-      table.push(none)
-      continue
-    }
-
-    number = target.numbers.get(new) else target.listed.size
-    table.push(number)
-    target.include(new)
-    if @is_marked(at) {
-      target.mark(new)
-    } else {
-      if number < last_rank { keeps_ranks = false }
-      last_rank = number
-    }
-  }
-
-  if keeps_ranks { target.order = @order }
-  target.close_if_lacking(self)
-  book = target.book()
-  place = book.number_of(lump.into)
-  spec placed = table
-  for at in 0..table.size {
-    invariant table.size == placed.size and every number, entry in table {
-      entry == if number < at and placed[number] is none { place } else { placed[number] }
-    }
-
-    if table[at] is none { table[at] = place }
-  }
-
-  proof every_value_has_a_place(self, placed, lump, is_lump_off_scale, book)
-  lumping = Recoding { source: self, target: book, table, change: :lumping(lump) }
-  proof regroups(lumping, placed, lump, is_lump_off_scale)
+  proof table_leads_to_target(self, lump, is_lumped, kept, table, target)
+  lumping = Recoding { source: self, target, table, change: :lumping(lump) }
+  proof regroups(lumping, lump, is_lumped, kept)
   lumping
+}
+
+// A value that the book already has stays on or off the scale. A new one is off-scale if any value
+// that's put in it is.
+fn Book.puts_lump_off_scale(self, into: T, is_lumped: [Bool]) -> Bool {
+  claim result == @is_lump_off_scale(into, is_lumped)
+
+  if @has(into) { return @is_off_scale(into) }
+
+  for number, is_in_lump in is_lumped {
+    if is_in_lump and @is_marked(number) { return true }
+  }
+
+  false
+}
+
+// Lists the old numbers that keep a place in the new book. Of the lumped values just one does, and
+// the lump takes that place. It's the first that's on or off the scale as the lump is.
+fn Book.kept_numbers(self, is_lumped: [Bool], is_lump_off_scale: Bool) -> List<Int> {
+  claim @are_kept(result, is_lumped, is_lump_off_scale)
+
+  var kept = List<Int>(), is_placed = false
+  kept.reserve(is_lumped.size)
+  for number, is_in_lump in is_lumped {
+    invariant @are_kept(kept, is_lumped[..number], is_lump_off_scale)
+    invariant is_placed == any each in kept { is_lumped[each] }
+
+    if not is_in_lump {
+      kept.push(number)
+    } else if not is_placed and @is_marked(number) == is_lump_off_scale {
+      kept.push(number)
+      is_placed = true
+    }
+  }
+
+  kept
+}
+
+// A value that keeps a place has that as its new number, and any other has the lump's.
+fn lumping_table(is_lumped: [Bool], kept: [Int]) -> List<Int?> {
+  proved require are_rising_numbers(kept, is_lumped.size)
+  claim is_lumping_table(result, is_lumped, kept)
+
+  lump_number = kept.find_where(number => is_lumped[number])
+  var table = List<Int?>.filled(is_lumped.size, lump_number)
+  for new, number in kept {
+    invariant table.size == is_lumped.size
+    invariant every done in 0..new { table[kept[done]] == some(done) }
+    invariant every each, entry in table { kept.has(each) or entry == lump_number }
+
+    table[number] = new
+  }
+
+  table
+}
+
+// Whether the numbers that the table gives this book's on-scale values never fall.
+fn Book.has_rising_ranks(self, table: [Int?]) -> Bool {
+  proved require every entry in table {
+    if entry is some(new) { new >= 0 }
+  }
+
+  claim result == @ranks_rise(table)
+
+  var last = 0
+  for number, entry in table {
+    invariant @ranks_rise(table[..number]) and @is_top_rank(last, table[..number])
+
+    if not @is_marked(number) and entry is some(new) {
+      if new < last { return false }
+      last = new
+    }
+  }
+
+  true
+}
+
+// The book of the kept values, with `into` in the place of the lumped one.
+fn Book.lumped_book(self, into: T, is_lumped: [Bool], kept: [Int], order: Order) -> Book<T> {
+  proved require is_lumped.size == @size() and are_rising_numbers(kept, @size())
+  proved require every number, value in @values() { is_lumped[number] or value != into }
+  proved require has_one_lumped_at_most(kept, is_lumped)
+  claim result.order == order and result.lists_kept(self, into, is_lumped, kept)
+  claim result.is_closed_as_needed(self)
+
+  var draft = Draft<T>.empty(order, @growth)
+  draft.reserve(kept.size)
+  for new, number in kept {
+    invariant draft.order == order and draft.growth == @growth
+    invariant draft.book().lists_kept(self, into, is_lumped, kept[..new])
+
+    value = if is_lumped[number] { into } else { @values()[number] }
+    prove not draft.book().has(value)
+    draft.include(value)
+    if @is_marked(number) { draft.mark(value) }
+  }
+
+  draft.close_if_lacking(self)
+  draft.book()
 }
 
 // Whether the target has just the values that the source's become, each on the right side of the

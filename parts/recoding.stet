@@ -112,16 +112,18 @@ pub spec fn Recoding.lumps_nothing(self) -> Bool {
   every value: T { @becomes(value) == value }
 }
 
-// Whether the target is closed if it lacks an off-scale value of the source's, or is ordered and
+pub spec fn Recoding.closes_as_needed(self) -> Bool { @target.is_closed_as_needed(@source) }
+
+// Whether this book is closed if it lacks an off-scale value of the source's, or is ordered and
 // lacks any of them, and is otherwise as open or closed as the source.
-pub spec fn Recoding.closes_as_needed(self) -> Bool {
-  has_lost_value = any value in @source.values() { not @target.has(value) }
-  has_lost_off_scale = any value in @source.values() {
-    @source.is_off_scale(value) and not @target.has(value)
+pub spec fn Book.is_closed_as_needed(self, source: Book<T>) -> Bool {
+  has_lost_value = any value in source.values() { not @has(value) }
+  has_lost_off_scale = any value in source.values() {
+    source.is_off_scale(value) and not @has(value)
   }
 
-  must_close = has_lost_off_scale or (@target.order == :ordered and has_lost_value)
-  @target.growth == if must_close { :closed } else { @source.growth }
+  must_close = has_lost_off_scale or (@order == :ordered and has_lost_value)
+  @growth == if must_close { :closed } else { source.growth }
 }
 
 // Whether no two codes change places.
