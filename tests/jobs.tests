@@ -3,6 +3,7 @@
 import codebook { Book, Column, Comparison, DifferentBooks, DroppedValue, Growth, MixedOrder }
 import codebook { MixedScale, NoOrder, Order, OrderConflict, Recoding, UnknownValue }
 import ./plain { Listed }
+import ./small_books { book_of }
 
 // With so few values, steps often name the same one.
 type Answer = a | b | c | d | e | f
@@ -20,12 +21,14 @@ type Step =
   | push(Answer?)
   | join(File)
   | join_two(File, File)
+  | join_unlisted(List<Answer?>)
   | join_other_kind(Scale)
   | trim
   | lump_rare(MinCount, Answer)
   | lump(Answer, Answer, Answer)
   | rename([Answer?; 6])
   | move_to(Scale)
+  | reverse_book
   | restore_order
 
 fn Scale.values(self) -> List<Int> {
@@ -65,10 +68,6 @@ fn Model.growth(self) -> Growth {
   if @listed.is_open { :open } else { :closed }
 }
 
-fn Model.book(self) -> Book<Int> {
-  Book<Int>.new_with_off_scale(@listed.values, @order(), @growth(), @listed.off_scale)
-}
-
 // Whether this is the model's book, going by what can be read of it.
 fn Model.describes(self, book: Book<Int>) -> Bool {
   book.values() == @listed.values
@@ -77,7 +76,7 @@ fn Model.describes(self, book: Book<Int>) -> Bool {
     and book.growth == @growth()
 }
 
-fn Model.column(self) -> Column<Int> { Column.encode(@book(), @rows) }
+fn Model.column(self) -> Column<Int> { Column.encode(book_of(@listed), @rows) }
 
 fn Model.numbers(self) -> List<Int?> {
   @rows.map(row => some(Int(try @listed.values.find(try row))))
@@ -116,8 +115,21 @@ fn Job.push(edit self, row: Int?) {
 fn Job.join(edit self, files: [File]) {
   before = files.filter(file => file.goes_first).map(file => file.model(@model.order(), @marked))
   after = files.filter(file => not file.goes_first).map(file => file.model(@model.order(), @marked))
-  models = before + [@model] + after
-  columns = before.map(model => model.column()) + [@column] + after.map(model => model.column())
+  @join_all(
+    before + [@model] + after,
+    before.map(model => model.column()) + [@column] + after.map(model => model.column()),
+  )
+}
+
+// Joins a file that has no book of its own, and so is encoded from an empty one.
+fn Job.join_unlisted(edit self, rows: [Int?]) {
+  values = plain.without_repeats(rows.filter_map(row => row))
+  listed = Listed { values, off_scale: [], is_ordered: @model.listed.is_ordered, is_open: true }
+  column = Column.encode(Book<Int>.empty(@model.order(), :open), rows)
+  @join_all([Model { listed, rows }, @model], [column, @column])
+}
+
+fn Job.join_all(edit self, models: [Model], columns: [Column<Int>]) {
   books = columns.map(column => column.book())
 
   lists = models.map(model => model.listed)
@@ -188,9 +200,9 @@ fn Job.rename(edit self, names: [Answer?]) {
   @model = Model { listed, rows: @model.rows.map(row => some(plain.new_name(try row, pairs))) }
 }
 
-fn Job.move_to(edit self, take listed: Listed) {
+fn Job.move_to(edit self, listed: Listed) {
   target = Model { ..@model, listed }
-  recoding = @column.book().recoding_to(target.book())
+  recoding = @column.book().recoding_to(book_of(listed))
   used = @model.rows.filter_map(row => row)
   if used.first_where(value => not target.listed.values.has(value)) is some(value) {
     expect recoding.apply(@column) fails DroppedValue { value }
@@ -199,6 +211,15 @@ fn Job.move_to(edit self, take listed: Listed) {
 
   @recode(recoding)
   @model = target
+}
+
+fn Job.reverse_book(edit self) {
+  listed = @model.listed
+  @move_to(Listed {
+    ..listed,
+    values: listed.values.reversed(),
+    off_scale: listed.off_scale.reversed(),
+  })
 }
 
 // If the book has changed at all, the old column can't be used with the new one.
@@ -220,7 +241,7 @@ fn Job.check(self) {
 
   // The rows are ranked against the same ones upside down, as if those were loaded from a file.
   numbers = @model.numbers()
-  loaded = Column.from_numbers(@model.book(), numbers.reversed())
+  loaded = Column.from_numbers(book_of(@model.listed), numbers.reversed())
   if @model.listed.is_ordered {
     ranks = @model.rows.map(row => some(Int(try @model.listed.scale().find(try row))))
     expect @column.compare(loaded)
@@ -246,12 +267,14 @@ test "a column and its book agree with the model through any job" (start: File, 
       :push(answer) => job.push(answer.map(each => Int(each)))
       :join(file) => job.join([file])
       :join_two(first, second) => job.join([first, second])
+      :join_unlisted(answers) => job.join_unlisted(answers.map(answer => some(Int(try answer))))
       :join_other_kind(scale) => job.join_other_kind(scale)
       :trim => job.trim()
       :lump_rare(min_count, into) => job.lump_rare(min_count, Int(into))
       :lump(first, second, into) => job.lump([Int(first), Int(second)], Int(into))
       :rename(names) => job.rename(names)
       :move_to(scale) => job.move_to(scale.listed(job.model.order(), marked))
+      :reverse_book => job.reverse_book()
       :restore_order => job.move_to(Listed { ..job.model.listed, is_ordered: order == :ordered })
     }
 

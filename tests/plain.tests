@@ -1,20 +1,6 @@
 // Slow versions of the operations on books, written from README.md and NOTES.md. They share no code
 // with the package.
 
-// Every list of distinct numbers below `count`.
-pub fn scales(count: Int) -> List<List<Int>> {
-  var found: List<List<Int>> = [[]], at = 0
-  while at < found.size {
-    for value in 0..count {
-      if not found[at].has(value) { found.push(found[at] + [value]) }
-    }
-
-    at += 1
-  }
-
-  found
-}
-
 pub fn without_repeats(values: [Int]) -> List<Int> {
   var found = List<Int>()
   for value in values { found.push_unique(value) }
