@@ -5,7 +5,7 @@
 // would then have to prove the same guards without the claims that they rest on, and would fail.
 must only panic explicitly
 
-import ./codebook { Book, Column, Guess, Recoding, Tally, marks_follow_from_values, new_name }
+import ./codebook { Book, Column, Guess, Recoding, Tally, off_scale_is_stored_one_way, new_name }
 
 // Any rows that a book accepts come back from what README.md says to save.
 pub fn saved_and_loaded(book: Book<Text>, rows: [Text?]) -> Column<Text> {
@@ -78,11 +78,11 @@ proof fn reverses_no_values(lumping: Recoding<Text>) {
 }
 
 // Whatever is added to a trimmed book, it never ranks two of the old book's values the other way
-// round, and never has one of them on the other side of the scale. `grown` stands for any book that
+// round, and never moves one of them on or off the scale. `grown` stands for any book that
 // adding, pushing and encoding could make of it.
 pub proof fn trimmed_and_grown(tally: Tally<Text>, grown: Book<Text>) {
   claim if grown.grew_from(tally.trim().target) { not contradicts(grown, tally.book()) }
-  claim if grown.grew_from(tally.trim().target) { keeps_sides(grown, tally.book()) }
+  claim if grown.grew_from(tally.trim().target) { agree_on_off_scale(grown, tally.book()) }
 }
 
 // The same goes for each kind of lumping.
@@ -93,7 +93,7 @@ pub proof fn rare_lumped_and_grown(
   grown: Book<Text>,
 ) {
   claim if grown.grew_from(tally.lump_rare(min_count, into).target) {
-    not contradicts(grown, tally.book()) and keeps_sides(grown, tally.book())
+    not contradicts(grown, tally.book()) and agree_on_off_scale(grown, tally.book())
   }
 
   if tally.lump_rare(min_count, into) returns lumping { regrouped_and_grown(lumping, into, grown) }
@@ -101,7 +101,7 @@ pub proof fn rare_lumped_and_grown(
 
 pub proof fn lumped_and_grown(book: Book<Text>, values: [Text], into: Text, grown: Book<Text>) {
   claim if book.lump(values, into) returns lumping and grown.grew_from(lumping.target) {
-    not contradicts(grown, book) and keeps_sides(grown, book)
+    not contradicts(grown, book) and agree_on_off_scale(grown, book)
   }
 
   if book.lump(values, into) returns lumping { regrouped_and_grown(lumping, into, grown) }
@@ -110,14 +110,14 @@ pub proof fn lumped_and_grown(book: Book<Text>, values: [Text], into: Text, grow
 // And for renaming.
 pub proof fn renamed_and_grown(book: Book<Text>, pairs: [(Text, Text)], grown: Book<Text>) {
   claim if book.rename(pairs) returns renaming and grown.grew_from(renaming.target) {
-    not contradicts(grown, book) and keeps_sides(grown, book)
+    not contradicts(grown, book) and agree_on_off_scale(grown, book)
   }
 }
 
-// Nor does a value change sides in a union.
+// Nor does a value move on or off the scale in a union.
 pub proof fn united_and_grown(books: [Book<Text>], grown: Book<Text>) {
   claim if Book.unite(books) returns union and grown.grew_from(union.book) {
-    every book in books { keeps_sides(grown, book) }
+    every book in books { agree_on_off_scale(grown, book) }
   }
 }
 
@@ -127,7 +127,7 @@ proof fn regrouped_and_grown(lumping: Recoding<Text>, into: Text, grown: Book<Te
   require lumps_only_into(lumping, into)
 
   claim if grown.grew_from(lumping.target) { not contradicts(grown, lumping.source) }
-  claim if grown.grew_from(lumping.target) { keeps_sides(grown, lumping.source) }
+  claim if grown.grew_from(lumping.target) { agree_on_off_scale(grown, lumping.source) }
 }
 
 // Lumping only costs a book its order if the lump is on-scale, and some other on-scale value lies
@@ -242,7 +242,7 @@ pub fn joined(first: Column<Text>, second: Column<Text>) -> Column<Text>? {
   claim if succeeds and result is some(both) { both.values() == first.values() + second.values() }
   claim if first.book().order == :unordered
       and second.book().order == :unordered
-      and keeps_sides(first.book(), second.book()) {
+      and agree_on_off_scale(first.book(), second.book()) {
     succeeds and result is not none
   }
 
@@ -363,7 +363,7 @@ pub proof fn same_books(a: Book<Text>, b: Book<Text>) {
       and a.growth == b.growth
       and a.has_same_off_scale(b))
 
-  marks_follow_from_values(a, b)
+  off_scale_is_stored_one_way(a, b)
 }
 
 // However a column was made, its rows are no wider than its book needs.
@@ -372,11 +372,11 @@ pub proof fn rows_are_small(column: Column<Text>) {
   claim if column.book().size() <= 65_535 { column.row_size() <= 2 }
 }
 
-// Whether `whole` lists just the books' values, on the same sides of the scale, in an order that
+// Whether `whole` lists just the books' values, with the same ones off-scale, in an order that
 // suits them all.
 pub spec fn allow(books: [Book<Text>], whole: Book<Text>) -> Bool {
   whole.has_just_values_of(books)
-    and whole.has_marks_of(books)
+    and whole.keeps_off_scale_of(books)
     and every book in books { whole.respects(book) }
 }
 
@@ -400,7 +400,7 @@ spec fn keeps_neighbors(other: Book<Text>, book: Book<Text>) -> Bool {
 }
 
 // Whether each value that both books have is off-scale in both or in neither.
-pub spec fn keeps_sides(a: Book<Text>, b: Book<Text>) -> Bool {
+pub spec fn agree_on_off_scale(a: Book<Text>, b: Book<Text>) -> Bool {
   every value: Text {
     if a.has(value) and b.has(value) { a.is_off_scale(value) == b.is_off_scale(value) }
   }

@@ -15,12 +15,12 @@ pub type Book<T: Key + Copy + Owned> {
   pub readonly growth: Growth,
 }
   claim are_numbered(@listing.values, @numbers.value)
-  claim are_marks(@listing.marks, @listing.values.size)
+  claim ends_at_last_off_scale(@listing.is_off_scale, @listing.values.size)
 
-// `marks` says for each number whether its value is off-scale, and ends at the last one that is.
+// `is_off_scale` has a flag for each number, and ends at the last value that's off-scale.
 // It's shared along with the values, since a third pointer in a book, or a Set, makes comparing
 // single codes several times slower.
-data Listing<T: Owned> { values: List<T>, marks: List<Bool> }
+data Listing<T: Owned> { values: List<T>, is_off_scale: List<Bool> }
 
 // What makes two books the same. The map is left out, since it follows from the list.
 //
@@ -94,7 +94,7 @@ pub fn Book.new_with_off_scale(values: [T], order: Order, growth: Growth, off_sc
   var draft = Book<T>.new(values, order, growth).draft()
   for value in off_scale {
     if not draft.numbers.has(value) { fail UnknownValue<T> { value } }
-    draft.mark(value)
+    draft.take_off_scale(value)
   }
 
   draft.book()
@@ -122,7 +122,7 @@ pub fn Book.is_off_scale(self, value: T) -> Bool {
   claim if result { @has(value) }
 
   // The first test saves most books from looking the value up.
-  @has_marks() and @number_of(value) is some(number) and @is_marked(number)
+  @has_off_scale() and @number_of(value) is some(number) and @is_off_scale_at(number)
 }
 
 // The off-scale values, in the order of their codes.
@@ -163,9 +163,9 @@ fn Book.number_of(self, value: T) -> Int? {
   try @numbers.get(value)
 }
 
-fn Book.has_marks(self) -> Bool { not @listing.marks.is_empty() }
+fn Book.has_off_scale(self) -> Bool { not @listing.is_off_scale.is_empty() }
 
-fn Book.is_marked(self, number: Int) -> Bool { @listing.marks.get(number) == true }
+fn Book.is_off_scale_at(self, number: Int) -> Bool { @listing.is_off_scale.get(number) == true }
 
 pub spec fn Book.is_all_on_scale(self) -> Bool {
   every value: T { not @is_off_scale(value) }
@@ -176,11 +176,11 @@ pub spec fn Book.has_same_off_scale(self, other: Book<T>) -> Bool {
 }
 
 // There's just one way to store each choice of off-scale values.
-internal proof fn marks_follow_from_values<T: Key + Copy + Owned>(a: Book<T>, b: Book<T>) {
+internal proof fn off_scale_is_stored_one_way<T: Key + Copy + Owned>(a: Book<T>, b: Book<T>) {
   claim if a.values() == b.values() and a.has_same_off_scale(b) {
-    a.listing.marks == b.listing.marks
+    a.listing.is_off_scale == b.listing.is_off_scale
   }
 
-  prove every number, value in a.values() { a.is_marked(number) == a.is_off_scale(value) }
-  prove every number, value in b.values() { b.is_marked(number) == b.is_off_scale(value) }
+  prove every number, value in a.values() { a.is_off_scale_at(number) == a.is_off_scale(value) }
+  prove every number, value in b.values() { b.is_off_scale_at(number) == b.is_off_scale(value) }
 }

@@ -78,7 +78,7 @@ pub fn Code.compare(self, other: Code<T>) -> Comparison
 
   @owner.check_same(other.owner)
   @owner.check_ordered()
-  if @owner.has_marks() {
+  if @owner.has_off_scale() {
     @owner.check_on_scale(@position)
     @owner.check_on_scale(other.position)
   }
@@ -95,7 +95,7 @@ fn Book.check_ordered(self) fails NoOrder {
 }
 
 fn Book.check_on_scale(self, number: Int) fails OffScaleValue<T> {
-  if @is_marked(number) { fail OffScaleValue<T> { value: @values()[number] } }
+  if @is_off_scale_at(number) { fail OffScaleValue<T> { value: @values()[number] } }
 }
 
 fn compare_numbers(a: Int, b: Int) -> Comparison {

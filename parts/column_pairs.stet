@@ -81,11 +81,14 @@ pub fn Column.compare(self, other: Column<T>) -> List<Comparison?>
 
   @check_lined_up(other)
   @owner.check_ordered()
-  has_marks = @owner.has_marks()
+  has_off_scale = @owner.has_off_scale()
   List.filled_by(@size(), row => {
     left = try @rows.get(row)
     right = try other.rows.get(row)
-    if has_marks and (@owner.is_marked(left) or @owner.is_marked(right)) { return none }
+    if has_off_scale and (@owner.is_off_scale_at(left) or @owner.is_off_scale_at(right)) {
+      return none
+    }
+
     compare_numbers(left, right)
   })
 }

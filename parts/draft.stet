@@ -5,12 +5,12 @@ part of codebook
 type Draft<T: Key + Copy + Owned> {
   listed: List<T>,
   numbers: Map<T, Int>,
-  marks: List<Bool>,
+  is_off_scale: List<Bool>,
   order: Order,
   growth: Growth,
 }
   claim are_numbered(@listed, @numbers)
-  claim are_marks(@marks, @listed.size)
+  claim ends_at_last_off_scale(@is_off_scale, @listed.size)
 
 // Whether the map has just the list's values, each with its position.
 spec fn are_numbered<T: Key + Copy + Owned>(listed: [T], numbers: Map<T, Int>) -> Bool {
@@ -19,20 +19,20 @@ spec fn are_numbered<T: Key + Copy + Owned>(listed: [T], numbers: Map<T, Int>) -
     and every value, number in numbers { 0 <= number < listed.size and listed[number] == value }
 }
 
-// Whether the marks end with a true one, if there are any, and go no further than the book.
-spec fn are_marks(marks: [Bool], size: Int) -> Bool {
-  marks.size <= size and (marks.size == 0 or marks[marks.size - 1])
+// Whether the flags end with a true one, if there are any, and go no further than the book.
+spec fn ends_at_last_off_scale(flags: [Bool], size: Int) -> Bool {
+  flags.size <= size and (flags.size == 0 or flags[flags.size - 1])
 }
 
 fn Draft.empty(order: Order, growth: Growth) -> Draft<T> {
-  Draft { listed: List<T>(), numbers: Map<T, Int>(), marks: List<Bool>(), order, growth }
+  Draft { listed: List<T>(), numbers: Map<T, Int>(), is_off_scale: List<Bool>(), order, growth }
 }
 
 fn Book.draft(self) -> Draft<T> {
   Draft {
     listed: @listing.values,
     numbers: @numbers.value,
-    marks: @listing.marks,
+    is_off_scale: @listing.is_off_scale,
     order: @order,
     growth: @growth,
   }
@@ -40,7 +40,7 @@ fn Book.draft(self) -> Draft<T> {
 
 fn Draft.book(take self) -> Book<T> {
   Book {
-    listing: Frozen.of(Listing { values: @listed, marks: @marks }),
+    listing: Frozen.of(Listing { values: @listed, is_off_scale: @is_off_scale }),
     numbers: Frozen.of(@numbers),
     order: @order,
     growth: @growth,
@@ -55,7 +55,7 @@ fn Draft.reserve(edit self, count: Size) {
 // Gives a new value the next number, even if the book is to be closed.
 fn Draft.include(edit self, value: T) {
   claim @listed == if (old @listed).has(value) { old @listed } else { old @listed + [value] }
-  claim @order == old @order and @growth == old @growth and @marks == old @marks
+  claim @order == old @order and @growth == old @growth and @is_off_scale == old @is_off_scale
 
   if @numbers.has(value) { return }
   @numbers[value] = @listed.size
@@ -63,16 +63,16 @@ fn Draft.include(edit self, value: T) {
 }
 
 // Takes one of the draft's values off the scale.
-fn Draft.mark(edit self, value: T) {
+fn Draft.take_off_scale(edit self, value: T) {
   proved require @book().has(value)
-  claim identical(self, Draft { ..old self, marks: @marks })
+  claim identical(self, Draft { ..old self, is_off_scale: @is_off_scale })
   claim every each: T {
     @book().is_off_scale(each) == ((old self).book().is_off_scale(each) or each == value)
   }
 
   number = @numbers[value]
-  @marks.grow_to(number + 1, false)
-  @marks[number] = true
+  @is_off_scale.grow_to(number + 1, false)
+  @is_off_scale[number] = true
 }
 
 // Closes a book that lacks a value of the one it was made from, if taking that value back would

@@ -8,11 +8,11 @@ pub data Guess<T: Owned> { lower: T, higher: T }
 // finds those. `_books` is only for the proof.
 fn Book.find_guesses(self, recodings: [Recoding<T>], _books: [Book<T>]) -> List<Guess<T>> {
   proved require recodings.size == _books.size and every at, recoding in recodings {
-    recoding.source == _books[at] and recoding.target == self and recoding.lumps_nothing()
+    recoding.source == _books[at] and recoding.target == self and recoding.changes_no_value()
   }
 
   proved require every book in _books { @respects(book) }
-  proved require @has_marks_of(_books) and @lists_off_scale_last(_books)
+  proved require @keeps_off_scale_of(_books) and @lists_off_scale_last(_books)
   claim @has_guesses(result, _books)
 
   // For each number, whether some book has its value along with the one just below.
@@ -36,7 +36,7 @@ fn Book.find_guesses(self, recodings: [Recoding<T>], _books: [Book<T>]) -> List<
             or (recoding.ranks_by(number - 1, at) and recoding.ranks_by(number, at)))
       }
 
-      if entry is some(number) and not @is_marked(number) {
+      if entry is some(number) and not @is_off_scale_at(number) {
         if below == number - 1 { is_settled[number] = true }
         below = number
       }
@@ -45,7 +45,7 @@ fn Book.find_guesses(self, recodings: [Recoding<T>], _books: [Book<T>]) -> List<
 
   var guesses = List<Guess<T>>()
   for number in 1..@size() {
-    if not is_settled[number] and not @is_marked(number) {
+    if not is_settled[number] and not @is_off_scale_at(number) {
       guesses.push(Guess { lower: @values()[number - 1], higher: @values()[number] })
     }
   }

@@ -8,7 +8,7 @@ fn Lump.applied_to(self, value: T) -> T {
 
 // Makes a book in which the given values are all replaced by `into`. If the book already has that
 // value, it stays on or off the scale, and a new one is off-scale if any of the given values is. It
-// takes the place of the first value that ends up in it from its own side of the scale.
+// takes the place of the first value that ends up in it and is on or off the scale as it is.
 //
 // An ordered book stays ordered if the lump is off-scale, or its on-scale values are neighbors on
 // the scale. Otherwise the lump would be both above and below some value, so the new book is
@@ -56,8 +56,8 @@ fn Book.lumped(self, lump: Lump<T>) -> Recoding<T> {
   kept = @kept_numbers(is_lumped, is_lump_off_scale)
   table = lumping_table(is_lumped, kept)
 
-  keeps_order = @order == :ordered and (is_lump_off_scale or @has_rising_ranks(table))
-  order: Order = if keeps_order { :ordered } else { :unordered }
+  stays_ordered = @order == :ordered and (is_lump_off_scale or @has_rising_ranks(table))
+  order: Order = if stays_ordered { :ordered } else { :unordered }
   target = @lumped_book(lump.into, is_lumped, kept, order)
 
   proof table_leads_to_target(self, lump, is_lumped, kept, table, target)
@@ -74,7 +74,7 @@ fn Book.puts_lump_off_scale(self, into: T, is_lumped: [Bool]) -> Bool {
   if @has(into) { return @is_off_scale(into) }
 
   for number, is_in_lump in is_lumped {
-    if is_in_lump and @is_marked(number) { return true }
+    if is_in_lump and @is_off_scale_at(number) { return true }
   }
 
   false
@@ -93,7 +93,7 @@ fn Book.kept_numbers(self, is_lumped: [Bool], is_lump_off_scale: Bool) -> List<I
 
     if not is_in_lump {
       kept.push(number)
-    } else if not is_placed and @is_marked(number) == is_lump_off_scale {
+    } else if not is_placed and @is_off_scale_at(number) == is_lump_off_scale {
       kept.push(number)
       is_placed = true
     }
@@ -132,7 +132,7 @@ fn Book.has_rising_ranks(self, table: [Int?]) -> Bool {
   for number, entry in table {
     invariant @ranks_rise(table[..number]) and @is_top_rank(last, table[..number])
 
-    if not @is_marked(number) and entry is some(new) {
+    if not @is_off_scale_at(number) and entry is some(new) {
       if new < last { return false }
       last = new
     }
@@ -158,29 +158,29 @@ fn Book.lumped_book(self, into: T, is_lumped: [Bool], kept: [Int], order: Order)
     value = if is_lumped[number] { into } else { @values()[number] }
     prove not draft.book().has(value)
     draft.include(value)
-    if @is_marked(number) { draft.mark(value) }
+    if @is_off_scale_at(number) { draft.take_off_scale(value) }
   }
 
   draft.close_if_lacking(self)
   draft.book()
 }
 
-// Whether the target has just the values that the source's become, each on the right side of the
-// scale, is closed just as needed, and is ordered exactly when the new codes agree with the
+// Whether the target has just the values that the source's become, each on or off the scale as
+// needed, is closed just as needed, and is ordered exactly when the new codes agree with the
 // source's order.
 pub spec fn Recoding.is_regrouping(self) -> Bool {
   (every value in @source.values() { @target.has(@becomes(value)) })
     and (every new in @target.values() {
       any value in @source.values() { @becomes(value) == new }
     })
-    and @marks_as_needed()
+    and @is_off_scale_as_needed()
     and @closes_as_needed()
-    and (@target.order == :ordered) == (@source.order == :ordered and @keeps_ranks())
+    and (@target.order == :ordered) == (@source.order == :ordered and @keeps_ranks_on_scale())
 }
 
 // Whether a value that both books have is off-scale in both or in neither, and a new one is
 // off-scale just if some off-scale value becomes it.
-pub spec fn Recoding.marks_as_needed(self) -> Bool {
+pub spec fn Recoding.is_off_scale_as_needed(self) -> Bool {
   every new in @target.values() {
     @target.is_off_scale(new)
       == if @source.has(new) {
@@ -192,7 +192,7 @@ pub spec fn Recoding.marks_as_needed(self) -> Bool {
 }
 
 // Whether no two codes change places, of those that are on the scale both before and after.
-pub spec fn Recoding.keeps_ranks(self) -> Bool {
+pub spec fn Recoding.keeps_ranks_on_scale(self) -> Bool {
   every high in 0..@table.size {
     every low in 0..high {
       if @stays_on_scale(low)
@@ -206,25 +206,27 @@ pub spec fn Recoding.keeps_ranks(self) -> Bool {
 }
 
 // Whether the table uses each new number only after all the lower ones, leaving out the values that
-// change sides. That puts a lump in the place of the first value that ends up in it from its own
-// side, and leaves the others in their sequence.
+// move on or off the scale. That puts a lump in the place of the first of its other values, and
+// leaves the others in their sequence.
 pub spec fn Recoding.numbers_in_turn(self) -> Bool {
   every number, entry in @table {
     entry is some(new)
-      and if @keeps_side(number) {
+      and if @stays_on_or_off_scale(number) {
         every lower in 0..new {
-          any earlier in 0..number { @keeps_side(earlier) and @table[earlier] == some(lower) }
+          any earlier in 0..number {
+            @stays_on_or_off_scale(earlier) and @table[earlier] == some(lower)
+          }
         }
       }
   }
 }
 
 // Whether the source's value with this number is off-scale just if what it becomes is.
-pub spec fn Recoding.keeps_side(self, number: Int) -> Bool {
+pub spec fn Recoding.stays_on_or_off_scale(self, number: Int) -> Bool {
   @source.values().get(number) is some(value)
     and @source.is_off_scale(value) == @target.is_off_scale(@becomes(value))
 }
 
 pub spec fn Recoding.stays_on_scale(self, number: Int) -> Bool {
-  @keeps_side(number) and not @source.is_off_scale(@source.values()[number])
+  @stays_on_or_off_scale(number) and not @source.is_off_scale(@source.values()[number])
 }

@@ -21,7 +21,7 @@ fn collect_off_scale<T: Key + Copy + Owned>(books: [Book<T>]) -> Draft<T> {
 
   var found = Draft<T>.empty(:unordered, :closed)
   for at, book in books {
-    if not book.has_marks() { continue }
+    if not book.has_off_scale() { continue }
     for number, value in book.values() {
       invariant every each: T {
         found.book().has(each)
@@ -31,7 +31,7 @@ fn collect_off_scale<T: Key + Copy + Owned>(books: [Book<T>]) -> Draft<T> {
 
       invariant found.book().follows_first_appearance(books)
 
-      if book.is_marked(number) { found.include(value) }
+      if book.is_off_scale_at(number) { found.include(value) }
     }
   }
 
@@ -39,13 +39,13 @@ fn collect_off_scale<T: Key + Copy + Owned>(books: [Book<T>]) -> Draft<T> {
 }
 
 // Refuses the books if one of them has on its scale a value that's among their off-scale ones.
-fn check_scales_agree<T: Key + Copy + Owned>(books: [Book<T>], off_scale: Draft<T>)
+fn check_off_scale_agrees<T: Key + Copy + Owned>(books: [Book<T>], off_scale: Draft<T>)
     fails MixedScale<T> {
   proved require every value: T {
     off_scale.book().has(value) == books.any(book => book.is_off_scale(value))
   }
 
-  claim fails == disagree_on_scale(books)
+  claim fails == disagree_on_off_scale(books)
   claim if fails mixed { mixed.is_real(books) }
 
   if off_scale.listed.is_empty() { return }
@@ -58,7 +58,7 @@ fn check_scales_agree<T: Key + Copy + Owned>(books: [Book<T>], off_scale: Draft<
     }
 
     for number, value in book.values() {
-      if not book.is_marked(number)
+      if not book.is_off_scale_at(number)
           and off_scale.numbers.has(value)
           and books.find_where(other => other.is_off_scale(value)) is some(off_scale_in) {
         fail MixedScale<T> { value, off_scale_in, on_scale_in }
@@ -79,12 +79,12 @@ fn Book.scale(self) -> Book<T> {
   claim result.is_scale_of(self)
   claim if @is_all_on_scale() { identical(result, self) }
 
-  if not @has_marks() { return self }
-  prove @is_off_scale(@values()[@listing.marks.size - 1])
+  if not @has_off_scale() { return self }
+  prove @is_off_scale(@values()[@listing.is_off_scale.size - 1])
 
   var scale = Draft<T>.empty(@order, @growth)
   for number, value in @values() {
-    invariant scale.marks.is_empty()
+    invariant scale.is_off_scale.is_empty()
     invariant every each: T {
       scale.book().has(each) == (@is_on_scale(each) and @number_of(each) is some(n) and n < number)
     }
@@ -95,7 +95,7 @@ fn Book.scale(self) -> Book<T> {
       }
     }
 
-    if not @is_marked(number) { scale.include(value) }
+    if not @is_off_scale_at(number) { scale.include(value) }
   }
 
   scale.book()
@@ -132,7 +132,7 @@ fn Book.with_off_scale(self, off_scale: Draft<T>) -> Book<T> {
     }
 
     draft.include(value)
-    draft.mark(value)
+    draft.take_off_scale(value)
   }
 
   draft.book()
@@ -161,7 +161,7 @@ pub spec fn Book.is_scale_of(self, other: Book<T>) -> Bool {
     }
 }
 
-pub spec fn disagree_on_scale<T: Key + Copy + Owned>(books: [Book<T>]) -> Bool {
+pub spec fn disagree_on_off_scale<T: Key + Copy + Owned>(books: [Book<T>]) -> Bool {
   any value: T {
     books.any(book => book.is_off_scale(value)) and any book in books { book.is_on_scale(value) }
   }
@@ -174,8 +174,8 @@ pub spec fn MixedScale.is_real<T: Key + Copy + Owned>(self, books: [Book<T>]) ->
     and on.is_on_scale(@value)
 }
 
-// Whether each of the books' values is on the same side of the scale in this book.
-pub spec fn Book.has_marks_of(self, books: [Book<T>]) -> Bool {
+// Whether each of the books' values is off-scale in this book just if it is in its own.
+pub spec fn Book.keeps_off_scale_of(self, books: [Book<T>]) -> Bool {
   every book in books {
     every value: T {
       if book.has(value) { @is_off_scale(value) == book.is_off_scale(value) }

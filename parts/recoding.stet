@@ -27,7 +27,7 @@ pub DroppedValue<T: Shown + Owned> is Shown {
 // Matches up two books by their values. This is also how to reorder a book, give it an order or
 // close it: make the book that you want, and recode to that.
 pub fn Book.recoding_to(self, target: Book<T>) -> Recoding<T> {
-  claim result.source == self and result.target == target and result.lumps_nothing()
+  claim result.source == self and result.target == target and result.changes_no_value()
 
   Recoding {
     source: self,
@@ -108,7 +108,7 @@ fn Recoding.new_number(self, number: Int) -> Int fails DroppedValue<T> {
   @table[number] else fail DroppedValue<T> { value: @source.values()[number] }
 }
 
-pub spec fn Recoding.lumps_nothing(self) -> Bool {
+pub spec fn Recoding.changes_no_value(self) -> Bool {
   every value: T { @becomes(value) == value }
 }
 
@@ -126,8 +126,8 @@ pub spec fn Book.is_closed_as_needed(self, source: Book<T>) -> Bool {
   @growth == if must_close { :closed } else { source.growth }
 }
 
-// Whether no two codes change places.
-pub spec fn Recoding.keeps_order(self) -> Bool {
+// Whether no two codes change places, even if they're off-scale or the book is unordered.
+pub spec fn Recoding.keeps_code_sequence(self) -> Bool {
   every high in 0..@table.size {
     every low in 0..high {
       if @table[low] is some(new_low) and @table[high] is some(new_high) { new_low <= new_high }

@@ -74,7 +74,7 @@ pub fn Book.rename(self, pairs: [(T, T)]) -> Recoding<T>
   names = names_from(pairs)
   target = @with_values(@values().map(value => name_for(value, names)))
   proof faults_show_in_target(self, pairs, target)
-  @check_sides_kept(target)
+  @check_off_scale_kept(target)
   if @order == :ordered { @check_ranks_kept(target) }
 
   Recoding {
@@ -120,17 +120,18 @@ fn Book.with_values(self, values: [T]) -> Book<T> fails SharedName<T> {
     fail SharedName<T> { value: repeated.value }
   }
 
-  draft.marks = @listing.marks
+  draft.is_off_scale = @listing.is_off_scale
   draft.close_if_lacking(self)
   draft.book()
 }
 
-fn Book.check_sides_kept(self, target: Book<T>) fails SwitchedSide<T> {
+fn Book.check_off_scale_kept(self, target: Book<T>) fails SwitchedSide<T> {
   claim fails == any value: T { @disagrees_on(value, target) }
   claim if fails switched { @disagrees_on(switched.value, target) }
 
   for number, value in @values() {
-    if target.number_of(value) is some(new) and target.is_marked(new) != @is_marked(number) {
+    if target.number_of(value) is some(new)
+        and target.is_off_scale_at(new) != @is_off_scale_at(number) {
       fail SwitchedSide<T> { value }
     }
   }
@@ -171,7 +172,7 @@ fn Book.check_ranks_kept(self, target: Book<T>) fails ReversedOrder<T> {
       }
     }
 
-    if not @is_marked(number) and target.number_of(value) is some(new) {
+    if not @is_off_scale_at(number) and target.number_of(value) is some(new) {
       if last is some(previous) and new < previous {
         fail ReversedOrder<T> { lower: target.values()[previous], higher: value }
       }

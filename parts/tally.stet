@@ -51,7 +51,7 @@ pub fn Tally.add(edit self, column: Column<T>) fails DifferentBooks {
 // Makes a book without the values that no row uses. The rest stay in their order. A book is closed
 // if it loses an off-scale value, or is ordered and loses any.
 pub fn Tally.trim(self) -> Recoding<T> {
-  claim result.source == @book() and result.lumps_nothing() and result.keeps_order()
+  claim result.source == @book() and result.changes_no_value() and result.keeps_code_sequence()
   claim result.target.order == @book().order and result.closes_as_needed()
   claim every value: T { result.target.has(value) == (@count(value) > 0) }
   claim every value: T {
@@ -78,7 +78,7 @@ pub fn Tally.trim(self) -> Recoding<T> {
 
     if @counts[number] > 0 {
       target.include(value)
-      if @owner.is_marked(number) { target.mark(value) }
+      if @owner.is_off_scale_at(number) { target.take_off_scale(value) }
     }
   }
 

@@ -41,13 +41,13 @@ pub fn Book.unite(books: [Book<T>]) -> Union<T>
 
   claim terminates
   claim (fails MixedOrder) == (has_ordered and has_unordered)
-  claim (fails MixedScale) == (not (has_ordered and has_unordered) and disagree_on_scale(books))
+  claim (fails MixedScale) == (not (has_ordered and has_unordered) and disagree_on_off_scale(books))
   claim if fails MixedScale(mixed) { mixed.is_real(books) }
   claim if fails OrderConflict(conflict) { has_ordered and conflict.is_real(books) }
   claim if fails OrderConflict(conflict) { conflict.is_on_scale(books) }
   claim if fails OrderConflict(conflict) { conflict.names_no_book_twice() }
   claim if succeeds {
-    result.book.has_just_values_of(books) and result.book.has_marks_of(books)
+    result.book.has_just_values_of(books) and result.book.keeps_off_scale_of(books)
   }
 
   claim if succeeds { (result.book.order == :ordered) == has_ordered }
@@ -73,7 +73,9 @@ pub fn Book.unite(books: [Book<T>]) -> Union<T>
 
   claim if succeeds {
     result.recodings.size == books.size and every at, recoding in result.recodings {
-      recoding.source == books[at] and recoding.target == result.book and recoding.lumps_nothing()
+      recoding.source == books[at]
+        and recoding.target == result.book
+        and recoding.changes_no_value()
     }
   }
 
@@ -89,10 +91,10 @@ pub fn Book.unite(books: [Book<T>]) -> Union<T>
   if is_ordered and books.any(book => book.order == :unordered) { fail MixedOrder {} }
 
   off_scale = collect_off_scale(books)
-  check_scales_agree(books, off_scale)
+  check_off_scale_agrees(books, off_scale)
 
   growth: Growth = if books.any(book => book.growth == :open) { :open } else { :closed }
-  unmarked = if not is_ordered {
+  on_scale = if not is_ordered {
     collect_values(books, growth)
   } else if off_scale.listed.is_empty() {
     merge_orders(books, growth)  // This saves copying the list of books.
@@ -100,9 +102,9 @@ pub fn Book.unite(books: [Book<T>]) -> Union<T>
     merge_orders(scales_of(books), growth)
   }
 
-  united = unmarked.with_off_scale(off_scale)
+  united = on_scale.with_off_scale(off_scale)
   if is_ordered {
-    proof extending_cuts_in_nowhere(united, unmarked, off_scale.book(), scales_of(books))
+    proof extending_cuts_in_nowhere(united, on_scale, off_scale.book(), scales_of(books))
   }
 
   recodings = books.map(book => book.recoding_to(united))

@@ -6,7 +6,7 @@ spec fn Book.is_lump_off_scale(self, into: T, is_lumped: [Bool]) -> Bool {
   if @has(into) {
     @is_off_scale(into)
   } else {
-    any number, is_in_lump in is_lumped { is_in_lump and @is_marked(number) }
+    any number, is_in_lump in is_lumped { is_in_lump and @is_off_scale_at(number) }
   }
 }
 
@@ -30,12 +30,12 @@ spec fn Book.are_kept(self, kept: [Int], is_lumped: [Bool], is_lump_off_scale: B
   are_rising_numbers(kept, is_lumped.size)
     and has_one_lumped_at_most(kept, is_lumped)
     and (every number in kept {
-      not is_lumped[number] or @is_marked(number) == is_lump_off_scale
+      not is_lumped[number] or @is_off_scale_at(number) == is_lump_off_scale
     })
     and every number, is_in_lump in is_lumped {
       if not is_in_lump {
         kept.has(number)
-      } else if @is_marked(number) == is_lump_off_scale {
+      } else if @is_off_scale_at(number) == is_lump_off_scale {
         any first in kept { is_lumped[first] and first <= number }
       }
     }
@@ -54,15 +54,15 @@ spec fn Book.lists_kept(self, source: Book<T>, into: T, is_lumped: [Bool], kept:
   @size() == kept.size and is_lumped.size == source.size() and every new, number in kept {
     0 <= number < source.size()
       and @values()[new] == (if is_lumped[number] { into } else { source.values()[number] })
-      and @is_marked(new) == source.is_marked(number)
+      and @is_off_scale_at(new) == source.is_off_scale_at(number)
   }
 }
 
 spec fn Book.ranks_rise(self, table: [Int?]) -> Bool {
   every high in 0..table.size {
     every low in 0..high {
-      if not @is_marked(low)
-          and not @is_marked(high)
+      if not @is_off_scale_at(low)
+          and not @is_off_scale_at(high)
           and table[low] is some(a)
           and table[high] is some(b) {
         a <= b
@@ -73,9 +73,9 @@ spec fn Book.ranks_rise(self, table: [Int?]) -> Bool {
 
 // Whether this is the highest number that the table gives an on-scale value, or 0 if there's none.
 spec fn Book.is_top_rank(self, top: Int, table: [Int?]) -> Bool {
-  (top == 0 or any at in 0..table.size { not @is_marked(at) and table[at] == some(top) })
+  (top == 0 or any at in 0..table.size { not @is_off_scale_at(at) and table[at] == some(top) })
     and every at, entry in table {
-      if not @is_marked(at) and entry is some(number) { number <= top }
+      if not @is_off_scale_at(at) and entry is some(number) { number <= top }
     }
 }
 
@@ -131,16 +131,17 @@ proof fn regroups<T: Key + Copy + Owned>(
   require every value: T { lumping.becomes(value) == lump.applied_to(value) }
   require source.is_lumped_by_steps(lump, is_lumped, kept, lumping.table, lumping.target)
 
-  claim lumping.numbers_in_turn() and lumping.marks_as_needed()
-  claim lumping.keeps_ranks() == (is_lump_off_scale or source.ranks_rise(lumping.table))
+  claim lumping.numbers_in_turn() and lumping.is_off_scale_as_needed()
+  claim lumping.keeps_ranks_on_scale() == (is_lump_off_scale or source.ranks_rise(lumping.table))
 
   table_leads_to_target(source, lump, is_lumped, kept, lumping.table, lumping.target)
   prove every number, is_in_lump in is_lumped {
-    lumping.keeps_side(number) == (not is_in_lump or source.is_marked(number) == is_lump_off_scale)
+    lumping.stays_on_or_off_scale(number)
+      == (not is_in_lump or source.is_off_scale_at(number) == is_lump_off_scale)
   }
 
   prove every number, entry in lumping.table {
-    if lumping.keeps_side(number) {
+    if lumping.stays_on_or_off_scale(number) {
       entry is some(new) and 0 <= new < kept.size and kept[new] <= number
     }
   }

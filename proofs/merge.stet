@@ -5,7 +5,7 @@ part of codebook
 // Whether `united` has just the placed values of the books, in each book's order.
 spec fn Merge.is_sound(self, books: [Book<T>]) -> Bool {
   @placed.size == books.size
-    and @united.marks.is_empty()
+    and @united.is_off_scale.is_empty()
     and (every value in @united.listed { books.any(book => book.has(value)) })
     and every at, book in books {
       0 <= @placed[at] <= book.size()

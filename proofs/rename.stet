@@ -12,7 +12,8 @@ pub spec fn Book.disagrees_on(self, value: T, other: Book<T>) -> Bool {
   @has(value) and other.has(value) and @is_off_scale(value) != other.is_off_scale(value)
 }
 
-// Whether each value keeps its number and its side of the scale, in a book that's just as ordered.
+// Whether each value keeps its number and stays on or off the scale, in a book that's just as
+// ordered.
 pub spec fn Recoding.keeps_codes(self) -> Bool {
   @target.size() == @source.size()
     and @target.order == @source.order
@@ -45,7 +46,7 @@ pub spec fn Book.merges_any(self, pairs: [(T, T)]) -> Bool {
   any value in @values() { @merges_into(new_name(value, pairs), pairs) }
 }
 
-// Whether the book has this name, and the pairs give it to a value on the other side of the scale.
+// Whether the book has this name, and the pairs would move it on or off the scale.
 pub spec fn Book.switches(self, name: T, pairs: [(T, T)]) -> Bool {
   @has(name) and any value in @values() {
     new_name(value, pairs) == name and @is_off_scale(value) != @is_off_scale(name)
@@ -77,7 +78,8 @@ proof fn faults_show_in_target<T: Key + Copy + Owned>(
   pairs: [(T, T)],
   target: Book<T>,
 ) {
-  require target.size() == source.size() and target.listing.marks == source.listing.marks
+  require target.size() == source.size()
+    and target.listing.is_off_scale == source.listing.is_off_scale
   require every number, value in source.values() {
     target.values()[number] == new_name(value, pairs)
   }

@@ -69,7 +69,7 @@ fn use_every_call<T: Key + Copy + Owned>(low: T, medium: T, high: T) -> Text {
   first.push(some(high))
   scale = Book<T>.new([low, medium, high], :ordered, :closed)
   second = Column.from_numbers(scale, [1, 2])
-  marked = Book<T>.new_with_off_scale([low, medium, high], :ordered, :open, [low])
+  survey = Book<T>.new_with_off_scale([low, medium, high], :ordered, :open, [low])
 
   union = Book.unite([first.book(), second.book()])
   var column = Column<T>.new(union.book)
@@ -93,9 +93,9 @@ fn use_every_call<T: Key + Copy + Owned>(low: T, medium: T, high: T) -> Text {
     scale.rename([(medium, medium)]).target == scale,
     Book.unite([growing, Book<T>.new([high], :ordered, :closed)]).guesses == [Guess { lower: low, higher: high }],
     scale.recoding_to(growing).table == [0, none, none],
-    marked.is_off_scale(low) and marked.off_scale_values() == [low] and marked != scale,
-    Book.unite([marked]).book.values() == [medium, high, low],
-    marked.lump([high], low).target.off_scale_values() == [low],
+    survey.is_off_scale(low) and survey.off_scale_values() == [low] and survey != scale,
+    Book.unite([survey]).book.values() == [medium, high, low],
+    survey.lump([high], low).target.off_scale_values() == [low],
   ]
 
   "{lumping.apply(column).numbers().map(number => number else -1)} {checks.count(ok => not ok)} wrong"

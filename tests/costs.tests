@@ -133,7 +133,7 @@ test "a row takes one byte in a book of 255 values, and two in a book of 65,535"
 }
 
 // Each odd value is off-scale, and each value is in one row.
-fn half_marked(from: Int, to: Int, order: Order = :ordered) -> Column<Int> {
+fn half_off_scale(from: Int, to: Int, order: Order = :ordered) -> Column<Int> {
   values = numbers(from, to)
   book = Book<Int>.new_with_off_scale(values, order, :open, values.filter(value => value % 2 == 1))
   Column.from_numbers(book, List.filled_by(to - from, number => some(number)))
@@ -142,7 +142,7 @@ fn half_marked(from: Int, to: Int, order: Order = :ordered) -> Column<Int> {
 test "a request can load, grow, list and rank a large book that's half off-scale" {
   (off_scale, ranked) = tasks.isolated(as_in_a_request, f: () => {
     column = Column.encode(
-      half_marked(0, count).book(),
+      half_off_scale(0, count).book(),
       numbers(0, count + count / 2).map(value => some(value)),
     )
     (column.book().off_scale_values(), column.compare(column).count(answer => answer is not none))
@@ -153,13 +153,16 @@ test "a request can load, grow, list and rank a large book that's half off-scale
 
 test "a request can unite large books that are half off-scale" {
   order = each(Order.all)
-  books = [half_marked(0, count / 2, order).book(), half_marked(count / 4, count, order).book()]
+  books = [
+    half_off_scale(0, count / 2, order).book(),
+    half_off_scale(count / 4, count, order).book(),
+  ]
   union = tasks.isolated(as_in_a_request, f: () => Book.unite(books))
   expect union.book.size() == count and union.book.off_scale_values().size == count / 2
 }
 
 test "a request can unite many books that each have an off-scale value, or find the one that disagrees" {
-  var books = List.filled_by(count / 2, at => half_marked(2 * at, 2 * at + 2).book())
+  var books = List.filled_by(count / 2, at => half_off_scale(2 * at, 2 * at + 2).book())
   union = tasks.isolated(as_in_a_request, f: () => Book.unite(books))
   expect union.book.size() == count and union.guesses.size == count / 2 - 1
 
@@ -172,7 +175,7 @@ test "a request can unite many books that each have an off-scale value, or find 
 }
 
 test "a request can tidy a large book that's half off-scale" {
-  column = half_marked(0, count)
+  column = half_off_scale(0, count)
   (tidying, size) = each(
     (Tidying.trim, count),
     (Tidying.lump_rare, count / 2 + 1),
@@ -194,7 +197,7 @@ test "a request can tidy a large book that's half off-scale" {
 }
 
 test "a request can rename every value of a large book, and recode its column" {
-  column = if each(false, true) { half_marked(0, count) } else { column_of(0, count) }
+  column = if each(false, true) { half_off_scale(0, count) } else { column_of(0, count) }
 
   // With the smaller shift, nearly every new name is another pair's old value.
   shift = each(2, count)

@@ -44,20 +44,20 @@ fn Scale.values(self) -> List<Int> {
 // A column and its book.
 data Model { listed: Listed, rows: List<Int?> }
 
-// Those of its values that are in `marked` are off-scale.
-fn Scale.listed(self, order: Order, marked: [Int]) -> Listed {
+// Those of its values that are in `off_scale` are off-scale.
+fn Scale.listed(self, order: Order, off_scale: [Int]) -> Listed {
   Listed {
     values: @values(),
-    off_scale: @values().filter(value => marked.has(value)),
+    off_scale: @values().filter(value => off_scale.has(value)),
     is_ordered: order == :ordered,
     is_open: @growth == :open,
   }
 }
 
-fn File.model(self, order: Order, marked: [Int]) -> Model {
+fn File.model(self, order: Order, off_scale: [Int]) -> Model {
   values = @scale.values()
   rows = @picks.map(pick => copy values.get(Int(try pick) % max(values.size, 1)))
-  Model { listed: @scale.listed(order, marked), rows }
+  Model { listed: @scale.listed(order, off_scale), rows }
 }
 
 fn Model.order(self) -> Order {
@@ -94,9 +94,9 @@ fn renamed(value: Int, lumped: [Int], into: Int) -> Int {
 }
 
 // Each method takes one step in both the column and the model. A step that's refused changes
-// neither. `marked` has the values that are off-scale in the drawn books, and pushes, lumps and
+// neither. `off_scale` has the values that are off-scale in the drawn books, and pushes, lumps and
 // renamings can make the column's own book disagree with that.
-data Job { column: Column<Int>, model: Model, marked: List<Int> }
+data Job { column: Column<Int>, model: Model, off_scale: List<Int> }
 
 fn Job.push(edit self, row: Int?) {
   if row is some(value) and not @model.listed.values.has(value) {
@@ -113,8 +113,9 @@ fn Job.push(edit self, row: Int?) {
 }
 
 fn Job.join(edit self, files: [File]) {
-  before = files.filter(file => file.goes_first).map(file => file.model(@model.order(), @marked))
-  after = files.filter(file => not file.goes_first).map(file => file.model(@model.order(), @marked))
+  before = files.filter(file => file.goes_first).map(file => file.model(@model.order(), @off_scale))
+  after =
+    files.filter(file => not file.goes_first).map(file => file.model(@model.order(), @off_scale))
   @join_all(
     before + [@model] + after,
     before.map(model => model.column()) + [@column] + after.map(model => model.column()),
@@ -258,10 +259,11 @@ fn ranking(left: Int?, right: Int?) -> Comparison? {
 
 test "a column and its book agree with the model through any job" (start: File, steps: List<Step>) {
   order = each(Order.all)
-  marked: List<Int> = if each(false, true) { [1, 4] } else { [] }
-  model =
-    File { ..start, scale: Scale { ..start.scale, growth: each(Growth.all) } }.model(order, marked)
-  var job = Job { column: model.column(), model, marked }
+  off_scale: List<Int> = if each(false, true) { [1, 4] } else { [] }
+  model = File { ..start, scale: Scale { ..start.scale, growth: each(Growth.all) } }.model(
+    order, off_scale,
+  )
+  var job = Job { column: model.column(), model, off_scale }
   for step in steps {
     match step {
       :push(answer) => job.push(answer.map(each => Int(each)))
@@ -273,7 +275,7 @@ test "a column and its book agree with the model through any job" (start: File, 
       :lump_rare(min_count, into) => job.lump_rare(min_count, Int(into))
       :lump(first, second, into) => job.lump([Int(first), Int(second)], Int(into))
       :rename(names) => job.rename(names)
-      :move_to(scale) => job.move_to(scale.listed(job.model.order(), marked))
+      :move_to(scale) => job.move_to(scale.listed(job.model.order(), off_scale))
       :reverse_book => job.reverse_book()
       :restore_order => job.move_to(Listed { ..job.model.listed, is_ordered: order == :ordered })
     }

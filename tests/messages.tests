@@ -44,12 +44,12 @@ test "an integer is bare in a message" {
 }
 
 test "an off-scale empty text can be seen in its messages" {
-  marked = Book<Text>.new_with_off_scale(["low", ""], :ordered, :closed, [""])
-  empty = marked.code_of("") else panic("the book has it")
+  survey = Book<Text>.new_with_off_scale(["low", ""], :ordered, :closed, [""])
+  empty = survey.code_of("") else panic("the book has it")
   expect refusal(() => empty.compare(empty)) == `"" is off the scale, so it has no rank`
-  expect refusal(() => Book.unite([marked, Book<Text>.new(["low", ""], :ordered, :closed)]))
+  expect refusal(() => Book.unite([survey, Book<Text>.new(["low", ""], :ordered, :closed)]))
     == `"" is off-scale in book 0, but on-scale in book 1`
-  expect refusal(() => marked.rename([("low", ""), ("", "low")]))
+  expect refusal(() => survey.rename([("low", ""), ("", "low")]))
     == `renaming would move "low" on or off the scale`
 }
 

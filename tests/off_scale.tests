@@ -46,16 +46,16 @@ test "books are the same only if the same values are off-scale" {
   expect book("a b") == Book<Text>.new(["a", "b"], :ordered, :closed)
 }
 
-test "existing data is marked by recoding it, and the target says what's off-scale" {
-  unmarked = Column.encode(book("low refused high", :ordered, :open), ["refused", none, "high"])
-  var marked = Column.new(book("low refused* high", :ordered, :open))
-  expect marked.append(unmarked) fails DifferentBooks {}
+test "recoding takes existing data off the scale, and the target says what's off-scale" {
+  before = Column.encode(book("low refused high", :ordered, :open), ["refused", none, "high"])
+  var after = Column.new(book("low refused* high", :ordered, :open))
+  expect after.append(before) fails DifferentBooks {}
 
-  marking = unmarked.book().recoding_to(marked.book())
-  expect marking.table == [0, 1, 2]
-  marked.append(marking.apply(unmarked))
-  expect marked.values() == unmarked.values()
-  expect marked.book().recoding_to(unmarked.book()).apply(marked).book() == unmarked.book()
+  recoding = before.book().recoding_to(after.book())
+  expect recoding.table == [0, 1, 2]
+  after.append(recoding.apply(before))
+  expect after.values() == before.values()
+  expect after.book().recoding_to(before.book()).apply(after).book() == before.book()
 }
 
 test "a column is saved with its list of off-scale values" {

@@ -13,7 +13,7 @@ const lower_case: List<(Text, Text)> = [
 
 fn grades() -> Book<Text> { book("poor fair good", :ordered, :open) }
 
-test "renaming keeps each code, each mark and each row's number" {
+test "renaming keeps each code, what's off-scale and each row's number" {
   renaming = survey().rename(lower_case)
   expect renaming.target == book("low refused* medium high") and renaming.table == [0, 1, 2, 3]
   expect survey().rename(lower_case.reversed()).target == renaming.target
@@ -84,7 +84,7 @@ test "those are checked in that sequence, wherever their pairs are" {
   expect grades().rename(twice_last) fails RepeatedValue { value: "fair" }
 }
 
-test "a name for two values is refused before one that would change sides or turn around" {
+test "a name for two values is refused before one that would move on or off the scale, or turn around" {
   pairs: List<(Text, Text)> = [("Low", "High"), ("High", "Low"), ("Refused", "Medium")]
   expect survey().rename(pairs) fails SharedName { value: "Medium" }
 }

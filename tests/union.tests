@@ -137,15 +137,15 @@ test "an unordered union lists off-scale values among the others" {
 
 test "a value can't be off-scale in one book and on-scale in another" {
   order = each(Order.all)
-  marked = book("low high refused*", order)
-  unmarked = book("high low refused", order)
-  expect Book.unite([marked, unmarked]) fails MixedScale {
+  off_scale = book("low high refused*", order)
+  on_scale = book("high low refused", order)
+  expect Book.unite([off_scale, on_scale]) fails MixedScale {
     value: "refused",
     off_scale_in: 0,
     on_scale_in: 1,
   }
 
-  expect Book.unite([unmarked, book("low", order), marked]) fails MixedScale {
+  expect Book.unite([on_scale, book("low", order), off_scale]) fails MixedScale {
     value: "refused",
     off_scale_in: 2,
     on_scale_in: 0,
