@@ -60,7 +60,7 @@ pub fn Book.new(values: [T], order: Order, growth: Growth) -> Book<T> fails Repe
 
   var draft = Draft<T>.empty(order, growth)
   for at, value in values {
-    invariant draft.listed == values[..at] and draft.order == order and draft.growth == growth
+    invariant draft.values == values[..at] and draft.order == order and draft.growth == growth
 
     if draft.numbers.has(value) { fail RepeatedValue<T> { value } }
     draft.include(value)

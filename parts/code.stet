@@ -2,8 +2,8 @@ part of codebook
 
 // One value's code, which remembers its book. The fields are private so that a user's `==` and `<`
 // don't compile, which leaves only the comparisons that check the books. test/misuse.sh tries them.
-pub type Code<T: Key + Copy + Owned> { owner: Book<T>, position: Int }
-  claim 0 <= @position < @owner.size()
+pub type Code<T: Key + Copy + Owned> { book: Book<T>, number: Int }
+  claim 0 <= @number < @book.size()
 
 pub type Comparison = lower | same | higher
 
@@ -29,7 +29,7 @@ pub fn Book.code_of(self, value: T) -> Code<T>? {
   claim (result is not none) == @has(value)
   claim if result is some(code) { code.value() == value and code.book() == self }
 
-  Code { owner: self, position: try @number_of(value) }
+  Code { book: self, number: try @number_of(value) }
 }
 
 // The code that a stored number stands for in this book.
@@ -37,26 +37,26 @@ pub fn Book.code_at(self, number: Int) -> Code<T>? {
   claim (result is not none) == (0 <= number < @size())
   claim if result is some(code) { code.number() == number and code.book() == self }
 
-  if 0 <= number < @size() { Code { owner: self, position: number } } else { none }
+  if 0 <= number < @size() { Code { book: self, number } } else { none }
 }
 
-pub fn Code.book(self) -> Book<T> { @owner }
+pub fn Code.book(self) -> Book<T> { @book }
 
-pub fn Code.value(self) -> read T { @owner.values()[@position] }
+pub fn Code.value(self) -> read T { @book.values()[@number] }
 
 // The bare number, for storing. It means nothing without its book.
 pub fn Code.number(self) -> Int {
   claim @book().values()[result] == @value()
 
-  @position
+  @number
 }
 
 pub fn Code.matches(self, other: Code<T>) -> Bool fails DifferentBooks {
   claim fails == (@book() != other.book())
   claim if succeeds { result == (@value() == other.value()) }
 
-  @owner.check_same(other.owner)
-  @position == other.position
+  @book.check_same(other.book)
+  @number == other.number
 }
 
 // Says how this code's value ranks against the other's. An off-scale value is refused, even against
@@ -76,14 +76,14 @@ pub fn Code.compare(self, other: Code<T>) -> Comparison
 
   claim if succeeds { @book().ranks_as(@value(), other.value(), result) }
 
-  @owner.check_same(other.owner)
-  @owner.check_ordered()
-  if @owner.has_off_scale() {
-    @owner.check_on_scale(@position)
-    @owner.check_on_scale(other.position)
+  @book.check_same(other.book)
+  @book.check_ordered()
+  if @book.has_off_scale() {
+    @book.check_on_scale(@number)
+    @book.check_on_scale(other.number)
   }
 
-  compare_numbers(@position, other.position)
+  compare_numbers(@number, other.number)
 }
 
 fn Book.check_same(self, other: Book<T>) fails DifferentBooks {

@@ -2,9 +2,9 @@ part of codebook
 
 // Rows of values, some of them missing, stored as the codes of one book. The column has its own
 // version of that book, so if it's open, a new value is added for this column alone.
-pub type Column<T: Key + Copy + Owned> { owner: Book<T>, rows: Packed }
+pub type Column<T: Key + Copy + Owned> { book: Book<T>, rows: Packed }
   claim every row in 0..@rows.size() {
-    if @rows.get(row) is some(number) { number < @owner.size() }
+    if @rows.get(row) is some(number) { number < @book.size() }
   }
 
 pub data UnknownNumber { row: Int, number: Int }
@@ -18,7 +18,7 @@ pub UnknownNumber is Shown {
 pub fn Column.new(book: Book<T>) -> Column<T> {
   claim result.book() == book and result.size() == 0
 
-  Column { owner: book, rows: Packed.new() }
+  Column { book, rows: Packed.new() }
 }
 
 pub fn Column.encode(book: Book<T>, values: [T?]) -> Column<T> fails UnknownValue<T> {
@@ -83,10 +83,10 @@ pub fn Column.from_numbers(book: Book<T>, numbers: [Int?]) -> Column<T> fails Un
     rows.push(stored)
   }
 
-  Column { owner: book, rows }
+  Column { book, rows }
 }
 
-pub fn Column.book(self) -> Book<T> { @owner }
+pub fn Column.book(self) -> Book<T> { @book }
 
 pub fn Column.size(self) -> Size { @rows.size() }
 
@@ -94,7 +94,7 @@ pub fn Column.size(self) -> Size { @rows.size() }
 pub fn Column.value(self, row: Int) -> read T? {
   require 0 <= row < @size()
 
-  @owner.values()[try @rows.get(row)]
+  @book.values()[try @rows.get(row)]
 }
 
 // A row's code, or none if its value is missing.
@@ -106,7 +106,7 @@ pub fn Column.code(self, row: Int) -> Code<T>? {
     @value(row) is none
   }
 
-  Code { owner: @owner, position: try @rows.get(row) }
+  Code { book: @book, number: try @rows.get(row) }
 }
 
 pub fn Column.values(self) -> List<T?> {
@@ -138,9 +138,9 @@ pub fn Column.push(edit self, value: T?) fails UnknownValue<T> {
   claim if succeeds { @value((old self).size()) == value }
 
   if value is some(present) {
-    number = @owner.number_of(present) else {
-      @owner.add(present)
-      @owner.size() - 1
+    number = @book.number_of(present) else {
+      @book.add(present)
+      @book.size() - 1
     }
 
     @rows.push(number)

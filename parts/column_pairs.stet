@@ -21,7 +21,7 @@ pub fn Column.append(edit self, other: Column<T>) fails DifferentBooks {
     every row in 0..other.size() { @value(start + row) == other.value(row) }
   }
 
-  @owner.check_same(other.owner)
+  @book.check_same(other.book)
   for row in 0..other.size() {
     invariant @rows.size() == start + row
     invariant every at in 0..@rows.size() {
@@ -80,12 +80,12 @@ pub fn Column.compare(self, other: Column<T>) -> List<Comparison?>
   }
 
   @check_lined_up(other)
-  @owner.check_ordered()
-  has_off_scale = @owner.has_off_scale()
+  @book.check_ordered()
+  has_off_scale = @book.has_off_scale()
   List.filled_by(@size(), row => {
     left = try @rows.get(row)
     right = try other.rows.get(row)
-    if has_off_scale and (@owner.is_off_scale_at(left) or @owner.is_off_scale_at(right)) {
+    if has_off_scale and (@book.is_off_scale_at(left) or @book.is_off_scale_at(right)) {
       return none
     }
 
@@ -94,6 +94,6 @@ pub fn Column.compare(self, other: Column<T>) -> List<Comparison?>
 }
 
 fn Column.check_lined_up(self, other: Column<T>) fails DifferentBooks | DifferentSizes {
-  @owner.check_same(other.owner)
+  @book.check_same(other.book)
   if @size() != other.size() { fail DifferentSizes { left: @size(), right: other.size() } }
 }

@@ -3,20 +3,20 @@ part of codebook
 // A book that's still being filled. A server's request, a task or JavaScript copies a Frozen value
 // each time that it's changed, so a book's contents are only frozen once they're complete.
 type Draft<T: Key + Copy + Owned> {
-  listed: List<T>,
+  values: List<T>,
   numbers: Map<T, Int>,
   is_off_scale: List<Bool>,
   order: Order,
   growth: Growth,
 }
-  claim are_numbered(@listed, @numbers)
-  claim ends_at_last_off_scale(@is_off_scale, @listed.size)
+  claim are_numbered(@values, @numbers)
+  claim ends_at_last_off_scale(@is_off_scale, @values.size)
 
 // Whether the map has just the list's values, each with its position.
-spec fn are_numbered<T: Key + Copy + Owned>(listed: [T], numbers: Map<T, Int>) -> Bool {
-  listed.size == numbers.size
-    and (every number, value in listed { numbers.get(value) == number })
-    and every value, number in numbers { 0 <= number < listed.size and listed[number] == value }
+spec fn are_numbered<T: Key + Copy + Owned>(values: [T], numbers: Map<T, Int>) -> Bool {
+  values.size == numbers.size
+    and (every number, value in values { numbers.get(value) == number })
+    and every value, number in numbers { 0 <= number < values.size and values[number] == value }
 }
 
 // Whether the flags end with a true one, if there are any, and go no further than the book.
@@ -25,12 +25,12 @@ spec fn ends_at_last_off_scale(flags: [Bool], size: Int) -> Bool {
 }
 
 fn Draft.empty(order: Order, growth: Growth) -> Draft<T> {
-  Draft { listed: List<T>(), numbers: Map<T, Int>(), is_off_scale: List<Bool>(), order, growth }
+  Draft { values: List<T>(), numbers: Map<T, Int>(), is_off_scale: List<Bool>(), order, growth }
 }
 
 fn Book.draft(self) -> Draft<T> {
   Draft {
-    listed: @listing.values,
+    values: @listing.values,
     numbers: @numbers.value,
     is_off_scale: @listing.is_off_scale,
     order: @order,
@@ -40,7 +40,7 @@ fn Book.draft(self) -> Draft<T> {
 
 fn Draft.book(take self) -> Book<T> {
   Book {
-    listing: Frozen.of(Listing { values: @listed, is_off_scale: @is_off_scale }),
+    listing: Frozen.of(Listing { values: @values, is_off_scale: @is_off_scale }),
     numbers: Frozen.of(@numbers),
     order: @order,
     growth: @growth,
@@ -48,18 +48,18 @@ fn Draft.book(take self) -> Book<T> {
 }
 
 fn Draft.reserve(edit self, count: Size) {
-  @listed.reserve(count)
+  @values.reserve(count)
   @numbers.reserve(count)
 }
 
 // Gives a new value the next number, even if the book is to be closed.
 fn Draft.include(edit self, value: T) {
-  claim @listed == if (old @listed).has(value) { old @listed } else { old @listed + [value] }
+  claim @values == if (old @values).has(value) { old @values } else { old @values + [value] }
   claim @order == old @order and @growth == old @growth and @is_off_scale == old @is_off_scale
 
   if @numbers.has(value) { return }
-  @numbers[value] = @listed.size
-  @listed.push(value)
+  @numbers[value] = @values.size
+  @values.push(value)
 }
 
 // Takes one of the draft's values off the scale.

@@ -41,9 +41,8 @@ pub fn Tally.lump_rare(self, min_count: Int, into: T) -> Recoding<T> {
       == if @count(value) < min_count and not @book().is_off_scale(value) { into } else { value }
   }
 
-  rare =
-    @owner.values().filter(value => @count(value) < min_count and not @owner.is_off_scale(value))
-  @owner.lumped(Lump { values: Set.of(rare), into })
+  rare = @book.values().filter(value => @count(value) < min_count and not @book.is_off_scale(value))
+  @book.lumped(Lump { values: Set.of(rare), into })
 }
 
 fn Book.lumped(self, lump: Lump<T>) -> Recoding<T> {

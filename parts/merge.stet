@@ -70,7 +70,7 @@ fn Merge.work_up_to(edit self, goal: T, books: [Book<T>], holders: Map<T, List<H
   var waiting = Map<T, Wait<T>>(), value = copy goal, cleared = 0
   loop {
     // Each pass either places a value or makes one more wait.
-    decreases (holders.size - @united.listed.size, holders.size - waiting.size)
+    decreases (holders.size - @united.values.size, holders.size - waiting.size)
     invariant @is_sound(books) and @extends(old self)
     invariant holders.has(value) and not @united.book().has(value) and not waiting.has(value)
     invariant goal == if waiting.is_empty() { value } else { waiting.key_at(0) }
@@ -94,7 +94,7 @@ fn Merge.work_up_to(edit self, goal: T, books: [Book<T>], holders: Map<T, List<H
         == if at + 1 < waiting.size { waiting.key_at(at + 1) } else { value }
     }
 
-    invariant (old self).united.listed.is_prefix_of(@united.listed)
+    invariant (old self).united.values.is_prefix_of(@united.values)
     invariant every each: T {
       if @united.book().has(each) and not (old self).united.book().has(each) {
         any higher: T {
@@ -104,7 +104,7 @@ fn Merge.work_up_to(edit self, goal: T, books: [Book<T>], holders: Map<T, List<H
       }
     }
 
-    proof pigeonhole(@united.listed, each => each, holders.keys())
+    proof pigeonhole(@united.values, each => each, holders.keys())
     proof pigeonhole(waiting.keys(), each => each, holders.keys())
 
     cleared = @count_cleared(holders[value], cleared)
@@ -162,8 +162,8 @@ fn Merge.place(edit self, value: T, _books: [Book<T>], holders: [Holder]) {
   proved require every holder in holders { @placed[holder.book] == holder.number }
   claim @is_sound(_books)
     and @extends(old self)
-    and @united.listed.size == (old self).united.listed.size + 1
-  claim @united.listed == (old self).united.listed + [value]
+    and @united.values.size == (old self).united.values.size + 1
+  claim @united.values == (old self).united.values + [value]
   claim every at, book in _books {
     @placed[at] == (old self).placed[at] or book.number_of(value) == (old self).placed[at]
   }

@@ -48,7 +48,7 @@ fn check_off_scale_agrees<T: Key + Copy + Owned>(books: [Book<T>], off_scale: Dr
   claim fails == disagree_on_off_scale(books)
   claim if fails mixed { mixed.is_real(books) }
 
-  if off_scale.listed.is_empty() { return }
+  if off_scale.values.is_empty() { return }
 
   for on_scale_in, book in books {
     invariant every done in 0..on_scale_in {
@@ -110,13 +110,13 @@ fn Book.with_off_scale(self, off_scale: Draft<T>) -> Book<T> {
   claim every value: T { result.is_off_scale(value) == off_scale.book().has(value) }
   claim result.extends_by(self, off_scale.book())
 
-  if off_scale.listed.is_empty() { return self }
+  if off_scale.values.is_empty() { return self }
 
   var draft = @draft()
-  for at, value in off_scale.listed {
+  for at, value in off_scale.values {
     invariant draft.order == @order
       and draft.growth == @growth
-      and @values().is_prefix_of(draft.listed)
+      and @values().is_prefix_of(draft.values)
     invariant every each: T {
       draft.book().is_off_scale(each) == (off_scale.numbers.get(each) is some(n) and n < at)
     }

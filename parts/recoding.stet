@@ -71,7 +71,7 @@ pub fn Recoding.apply(self, column: Column<T>) -> Column<T> fails DifferentBooks
     }
   }
 
-  @source.check_same(column.owner)
+  @source.check_same(column.book)
   var rows = Packed.new()
   for row in 0..column.size() {
     invariant rows.size() == row
@@ -86,7 +86,7 @@ pub fn Recoding.apply(self, column: Column<T>) -> Column<T> fails DifferentBooks
     rows.push(if column.rows.get(row) is some(number) { @new_number(number) } else { none })
   }
 
-  Column { owner: @target, rows }
+  Column { book: @target, rows }
 }
 
 pub fn Recoding.apply_to_code(self, code: Code<T>) -> Code<T>
@@ -98,8 +98,8 @@ pub fn Recoding.apply_to_code(self, code: Code<T>) -> Code<T>
     result.book() == @target and result.value() == @becomes(code.value())
   }
 
-  @source.check_same(code.owner)
-  Code { owner: @target, position: @new_number(code.position) }
+  @source.check_same(code.book)
+  Code { book: @target, number: @new_number(code.number) }
 }
 
 fn Recoding.new_number(self, number: Int) -> Int fails DroppedValue<T> {

@@ -2,31 +2,31 @@ part of codebook
 
 // How often each value of a book is used. Columns that share a book can be counted one at a time,
 // so that a single recoding suits them all.
-pub type Tally<T: Key + Copy + Owned> { owner: Book<T>, counts: List<Int> }
-  claim @counts.size == @owner.size() and every count in @counts { count >= 0 }
+pub type Tally<T: Key + Copy + Owned> { book: Book<T>, counts: List<Int> }
+  claim @counts.size == @book.size() and every count in @counts { count >= 0 }
 
 pub fn Tally.new(book: Book<T>) -> Tally<T> {
   claim result.book() == book and every value: T { result.count(value) == 0 }
 
-  Tally { owner: book, counts: List.filled(book.size(), 0) }
+  Tally { book, counts: List.filled(book.size(), 0) }
 }
 
 pub fn Column.tally(self) -> Tally<T> {
   claim result.book() == @book()
   claim every value in @book().values() { result.count(value) == @rows_with(value) }
 
-  var tally = Tally<T>.new(@owner)
+  var tally = Tally<T>.new(@book)
   tally.add(self) catch _ { panic("the tally was made for this column's book") }
   tally
 }
 
-pub fn Tally.book(self) -> Book<T> { @owner }
+pub fn Tally.book(self) -> Book<T> { @book }
 
 // The number of rows that have this value.
 pub fn Tally.count(self, value: T) -> Int {
   claim if not @book().has(value) { result == 0 }
 
-  if @owner.number_of(value) is some(number) { @counts[number] } else { 0 }
+  if @book.number_of(value) is some(number) { @counts[number] } else { 0 }
 }
 
 // Counts a column's rows too, apart from the missing ones.
@@ -37,9 +37,9 @@ pub fn Tally.add(edit self, column: Column<T>) fails DifferentBooks {
     @count(value) == (old self).count(value) + if succeeds { column.rows_with(value) } else { 0 }
   }
 
-  @owner.check_same(column.owner)
+  @book.check_same(column.book)
   for row in 0..column.size() {
-    invariant every number, value in @owner.values() {
+    invariant every number, value in @book.values() {
       @counts[number]
         == (old self).counts[number] + range_list(0, row).count(done => column.value(done) == value)
     }
@@ -58,32 +58,32 @@ pub fn Tally.trim(self) -> Recoding<T> {
     result.target.is_off_scale(value) == (@count(value) > 0 and @book().is_off_scale(value))
   }
 
-  var target = Draft<T>.empty(@owner.order, @owner.growth)
-  for number, value in @owner.values() {
-    invariant target.order == @owner.order and target.growth == @owner.growth
+  var target = Draft<T>.empty(@book.order, @book.growth)
+  for number, value in @book.values() {
+    invariant target.order == @book.order and target.growth == @book.growth
     invariant every each: T {
       target.book().has(each)
-        == (@count(each) > 0 and @owner.number_of(each) is some(n) and n < number)
+        == (@count(each) > 0 and @book.number_of(each) is some(n) and n < number)
     }
 
     invariant every a: T {
       every b: T {
-        if target.book().lists_before(a, b) { @owner.lists_before(a, b) }
+        if target.book().lists_before(a, b) { @book.lists_before(a, b) }
       }
     }
 
     invariant every each: T {
-      target.book().is_off_scale(each) == (target.book().has(each) and @owner.is_off_scale(each))
+      target.book().is_off_scale(each) == (target.book().has(each) and @book.is_off_scale(each))
     }
 
     if @counts[number] > 0 {
       target.include(value)
-      if @owner.is_off_scale_at(number) { target.take_off_scale(value) }
+      if @book.is_off_scale_at(number) { target.take_off_scale(value) }
     }
   }
 
-  target.close_if_lacking(@owner)
-  @owner.recoding_to(target.book())
+  target.close_if_lacking(@book)
+  @book.recoding_to(target.book())
 }
 
 pub spec fn Column.rows_with(self, value: T) -> Int {

@@ -96,7 +96,7 @@ pub fn Book.unite(books: [Book<T>]) -> Union<T>
   growth: Growth = if books.any(book => book.growth == :open) { :open } else { :closed }
   on_scale = if not is_ordered {
     collect_values(books, growth)
-  } else if off_scale.listed.is_empty() {
+  } else if off_scale.values.is_empty() {
     merge_orders(books, growth)  // This saves copying the list of books.
   } else {
     merge_orders(scales_of(books), growth)
@@ -120,17 +120,17 @@ fn collect_values<T: Key + Copy + Owned>(books: [Book<T>], growth: Growth) -> Bo
   var united = Draft<T>.empty(:unordered, growth)
   for at, book in books {
     invariant if at == 0 {
-      united.listed.size == 0
+      united.values.size == 0
     } else {
-      books[0].values().is_prefix_of(united.listed)
+      books[0].values().is_prefix_of(united.values)
     }
 
     for number, value in book.values() {
       invariant united.book().never_cuts_in(books)
       invariant if at == 0 {
-        united.listed == book.values()[..number]
+        united.values == book.values()[..number]
       } else {
-        books[0].values().is_prefix_of(united.listed)
+        books[0].values().is_prefix_of(united.values)
       }
 
       invariant every each: T {

@@ -6,7 +6,7 @@ part of codebook
 spec fn Merge.is_sound(self, books: [Book<T>]) -> Bool {
   @placed.size == books.size
     and @united.is_off_scale.is_empty()
-    and (every value in @united.listed { books.any(book => book.has(value)) })
+    and (every value in @united.values { books.any(book => book.has(value)) })
     and every at, book in books {
       0 <= @placed[at] <= book.size()
         and (every number, value in book.values() {
@@ -68,7 +68,7 @@ proof fn takes_its_turn<T: Key + Copy + Owned>(
   claim after.united.book().cuts_in_only_as_needed(books)
 
   // The earlier values keep their places.
-  prove every b in before.united.listed {
+  prove every b in before.united.values {
     every a: T {
       after.united.book().lists_before(a, b) == before.united.book().lists_before(a, b)
     }

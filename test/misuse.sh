@@ -71,11 +71,11 @@ refused unmet-trait '_ = Set.of([a, b])'
 refused no-operator '_ = max(a, b)'
 
 # Giving numbers another book without recoding them.
-refused private-field 'code.owner = book'
-refused private-field 'code.position = 0'
-refused private-field 'column.owner = book'
+refused private-field 'code.book = book'
+refused private-field 'code.number = 0'
+refused private-field 'column.book = book'
 refused private-field 'column.rows = left.rows'
-refused private-field 'tally.owner = book'
+refused private-field 'tally.book = book'
 refused private-field 'tally.counts = []'
 refused private-field 'recoding.source = book'
 refused private-field 'recoding.target = book'
