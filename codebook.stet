@@ -12,12 +12,13 @@ part parts/tally
 part parts/lump
 part parts/rename
 part parts/union
-part parts/off_scale
+part parts/union_ordered
 part parts/guesses
 part parts/merge
 part parts/shown
 part proofs/lump
 part proofs/rename
+part proofs/union
 part proofs/merge
 
 import ./packed { Packed }

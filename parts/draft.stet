@@ -52,14 +52,31 @@ fn Draft.reserve(edit self, count: Size) {
   @numbers.reserve(count)
 }
 
-// Gives a new value the next number, even if the book is to be closed.
-fn Draft.include(edit self, value: T) {
-  claim @values == if (old @values).has(value) { old @values } else { old @values + [value] }
-  claim @order == old @order and @growth == old @growth and @is_off_scale == old @is_off_scale
+// Gives a new value the next number, even if the book is to be closed. One that's already there is
+// left as it is.
+fn Draft.include(edit self, value: T, is_off_scale: Bool = false) {
+  spec is_new = not (old @values).has(value)
+
+  claim @values == if is_new { old @values + [value] } else { old @values }
+  claim @order == old @order and @growth == old @growth
+  claim if is_new and is_off_scale {
+    every number: Int {
+      @book().is_off_scale_at(number)
+        == ((old self).book().is_off_scale_at(number) or number == (old @values).size)
+    }
+  } else {
+    @is_off_scale == old @is_off_scale
+  }
 
   if @numbers.has(value) { return }
-  @numbers[value] = @values.size
+
+  number = @values.size
+  @numbers[value] = number
   @values.push(value)
+  if is_off_scale {
+    @is_off_scale.grow_to(number, false)
+    @is_off_scale.push(true)
+  }
 }
 
 // Takes one of the draft's values off the scale.

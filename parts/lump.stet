@@ -156,8 +156,7 @@ fn Book.lumped_book(self, into: T, is_lumped: [Bool], kept: [Int], order: Order)
 
     value = if is_lumped[number] { into } else { @values()[number] }
     prove not draft.book().has(value)
-    draft.include(value)
-    if @is_off_scale_at(number) { draft.take_off_scale(value) }
+    draft.include(value, @is_off_scale_at(number))
   }
 
   draft.close_if_lacking(self)

@@ -28,6 +28,7 @@ fn merge_orders<T: Key + Copy + Owned>(books: [Book<T>], growth: Growth) -> Book
 
   holders = holders_by_value(books)
   var merge = Merge { united: Draft<T>.empty(:ordered, growth), placed: List.filled(books.size, 0) }
+  merge.united.reserve(holders.size)
   for at, book in books {
     invariant merge.is_sound(books)
       and merge.united.order == :ordered

@@ -76,10 +76,7 @@ pub fn Tally.trim(self) -> Recoding<T> {
       target.book().is_off_scale(each) == (target.book().has(each) and @book.is_off_scale(each))
     }
 
-    if @counts[number] > 0 {
-      target.include(value)
-      if @book.is_off_scale_at(number) { target.take_off_scale(value) }
-    }
+    if @counts[number] > 0 { target.include(value, @book.is_off_scale_at(number)) }
   }
 
   target.close_if_lacking(@book)

@@ -17,6 +17,9 @@ pub data OrderConflict<T: Owned> { rankings: List<Ranking<T>> }
 
 pub data MixedOrder {}
 
+// A value that's off-scale in one book and on-scale in another, which are given by their positions.
+pub data MixedScale<T: Owned> { value: T, off_scale_in: Int, on_scale_in: Int }
+
 pub OrderConflict<T: Shown + Owned> is Shown {
   fn text(self) -> Text {
     rankings =
@@ -27,6 +30,12 @@ pub OrderConflict<T: Shown + Owned> is Shown {
 
 pub MixedOrder is Shown {
   fn text(self) -> Text { "an ordered code book can't be united with an unordered one" }
+}
+
+pub MixedScale<T: Shown + Owned> is Shown {
+  fn text(self) -> Text {
+    "{shown(@value)} is off-scale in book {@off_scale_in}, but on-scale in book {@on_scale_in}"
+  }
 }
 
 // Makes a book with the values of all these books, which is open if any of them is. They have to be
@@ -87,37 +96,87 @@ pub fn Book.unite(books: [Book<T>]) -> Union<T>
     }
   }
 
-  is_ordered = books.any(book => book.order == :ordered)
-  if is_ordered and books.any(book => book.order == :unordered) { fail MixedOrder {} }
-
+  order = shared_order(books)
   off_scale = collect_off_scale(books)
   check_off_scale_agrees(books, off_scale)
 
   growth: Growth = if books.any(book => book.growth == :open) { :open } else { :closed }
-  on_scale = if not is_ordered {
-    collect_values(books, growth)
-  } else if off_scale.values.is_empty() {
-    merge_orders(books, growth)  // This saves copying the list of books.
-  } else {
-    merge_orders(scales_of(books), growth)
+  match order {
+    :ordered => unite_ordered(books, off_scale, growth)
+    :unordered => unite_unordered(books, growth)
   }
-
-  united = on_scale.with_off_scale(off_scale)
-  if is_ordered {
-    proof extending_cuts_in_nowhere(united, on_scale, off_scale.book(), scales_of(books))
-  }
-
-  recodings = books.map(book => book.recoding_to(united))
-  guesses = if is_ordered { united.find_guesses(recodings, books) } else { List<Guess<T>>() }
-  Union { book: united, recodings, guesses }
 }
 
+// The union of no books is unordered.
+fn shared_order<T: Key + Copy + Owned>(books: [Book<T>]) -> Order fails MixedOrder {
+  if books.all(book => book.order == :unordered) { return :unordered }
+  if books.any(book => book.order == :unordered) { fail MixedOrder {} }
+  :ordered
+}
+
+// The books' off-scale values, which the set keeps in the sequence that they first appear.
+fn collect_off_scale<T: Key + Copy + Owned>(books: [Book<T>]) -> Set<T> {
+  claim are_off_scale_in(result, books) and follow_first_appearance(result, books)
+
+  var found = Set<T>()
+  for at, book in books {
+    if not book.has_off_scale() { continue }
+    for number, value in book.values() {
+      invariant every each: T {
+        found.has(each)
+          == (books[..at].any(done => done.is_off_scale(each))
+            or (book.is_off_scale(each) and book.values()[..number].has(each)))
+      }
+
+      invariant follow_first_appearance(found, books)
+
+      if book.is_off_scale_at(number) { found.add(value) }
+    }
+  }
+
+  found
+}
+
+// Refuses the books if one of them has on its scale a value that's among their off-scale ones.
+fn check_off_scale_agrees<T: Key + Copy + Owned>(books: [Book<T>], off_scale: Set<T>)
+    fails MixedScale<T> {
+  proved require are_off_scale_in(off_scale, books)
+  claim fails == disagree_on_off_scale(books)
+  claim if fails mixed { mixed.is_real(books) }
+
+  if off_scale.is_empty() { return }
+
+  for on_scale_in, book in books {
+    invariant every done in 0..on_scale_in {
+      every each: T { not (books[done].is_on_scale(each) and off_scale.has(each)) }
+    }
+
+    for number, value in book.values() {
+      if not book.is_off_scale_at(number)
+          and off_scale.has(value)
+          and books.find_where(other => other.is_off_scale(value)) is some(off_scale_in) {
+        fail MixedScale<T> { value, off_scale_in, on_scale_in }
+      }
+    }
+  }
+}
+
+fn unite_unordered<T: Key + Copy + Owned>(books: [Book<T>], growth: Growth) -> Union<T> {
+  proved require not disagree_on_off_scale(books)
+
+  united = collect_values(books, growth)
+  Union { book: united, recodings: books.map(book => book.recoding_to(united)), guesses: [] }
+}
+
+// Lists the books' values as they first appear, off-scale or not.
 fn collect_values<T: Key + Copy + Owned>(books: [Book<T>], growth: Growth) -> Book<T> {
+  proved require not disagree_on_off_scale(books)
   claim result.has_just_values_of(books) and result.order == :unordered and result.growth == growth
-  claim result.never_cuts_in(books) and result.is_all_on_scale()
+  claim result.never_cuts_in(books) and result.keeps_off_scale_of(books)
   claim if books.size > 0 { books[0].values().is_prefix_of(result.values()) }
 
   var united = Draft<T>.empty(:unordered, growth)
+  if books.first() is some(first) { united.reserve(first.size()) }
   for at, book in books {
     invariant if at == 0 {
       united.values.size == 0
@@ -138,8 +197,10 @@ fn collect_values<T: Key + Copy + Owned>(books: [Book<T>], growth: Growth) -> Bo
           == (books[..at].any(done => done.has(each)) or book.values()[..number].has(each))
       }
 
+      invariant united.book().has_off_scale_as_in(books)
+
       spec before = united.book()
-      united.include(value)
+      united.include(value, book.is_off_scale_at(number))
 
       // The earlier values keep their places, and a new one goes after them all.
       prove every a: T {
@@ -231,5 +292,57 @@ pub spec fn OrderConflict.is_on_scale<T: Key + Copy + Owned>(self, books: [Book<
 pub spec fn OrderConflict.names_no_book_twice(self) -> Bool {
   every later in 0..@rankings.size {
     every earlier in 0..later { @rankings[earlier].book != @rankings[later].book }
+  }
+}
+
+// Whether this book has just the other's on-scale values, in the same sequence.
+pub spec fn Book.is_scale_of(self, other: Book<T>) -> Bool {
+  @is_all_on_scale()
+    and (every value: T { @has(value) == other.is_on_scale(value) })
+    and every a: T {
+      every b: T { @lists_before(a, b) == other.ranks_below(a, b) }
+    }
+}
+
+pub spec fn disagree_on_off_scale<T: Key + Copy + Owned>(books: [Book<T>]) -> Bool {
+  any value: T {
+    books.any(book => book.is_off_scale(value)) and any book in books { book.is_on_scale(value) }
+  }
+}
+
+pub spec fn MixedScale.is_real<T: Key + Copy + Owned>(self, books: [Book<T>]) -> Bool {
+  books.get(@off_scale_in) is some(off)
+    and off.is_off_scale(@value)
+    and books.get(@on_scale_in) is some(on)
+    and on.is_on_scale(@value)
+}
+
+// Whether each of the books' values is off-scale in this book just if it is in its own.
+pub spec fn Book.keeps_off_scale_of(self, books: [Book<T>]) -> Bool {
+  every book in books {
+    every value: T {
+      if book.has(value) { @is_off_scale(value) == book.is_off_scale(value) }
+    }
+  }
+}
+
+// Whether only off-scale values follow an off-scale one, and those are listed as they first appear.
+pub spec fn Book.lists_off_scale_last(self, books: [Book<T>]) -> Bool {
+  every a: T {
+    every b: T {
+      if @lists_before(a, b) and @is_off_scale(a) {
+        @is_off_scale(b) and appears_before(a, b, books)
+      }
+    }
+  }
+}
+
+// Whether, wherever `later` is off-scale, `first` has already appeared in that book or an earlier
+// one.
+pub spec fn appears_before<T: Key + Copy + Owned>(first: T, later: T, books: [Book<T>]) -> Bool {
+  every at, book in books {
+    if book.is_off_scale(later) {
+      book.lists_before(first, later) or any done in 0..at { books[done].has(first) }
+    }
   }
 }
