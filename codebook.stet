@@ -2,6 +2,7 @@
 
 pub module
 
+// The code, with each function's claims.
 part parts/book
 part parts/draft
 part parts/code
@@ -13,9 +14,20 @@ part parts/lump
 part parts/rename
 part parts/union
 part parts/union_ordered
-part parts/guesses
 part parts/merge
+part parts/guesses
 part parts/shown
+
+// The terms that the public calls' claims are written in.
+part terms/book
+part terms/column
+part terms/recoding
+part terms/lump
+part terms/rename
+part terms/union
+
+// The lemmas, and the terms that only proofs need.
+part proofs/book
 part proofs/lump
 part proofs/rename
 part proofs/union

@@ -166,21 +166,3 @@ fn Book.number_of(self, value: T) -> Int? {
 fn Book.has_off_scale(self) -> Bool { not @listing.is_off_scale.is_empty() }
 
 fn Book.is_off_scale_at(self, number: Int) -> Bool { @listing.is_off_scale.get(number) == true }
-
-pub spec fn Book.is_all_on_scale(self) -> Bool {
-  every value: T { not @is_off_scale(value) }
-}
-
-pub spec fn Book.has_same_off_scale(self, other: Book<T>) -> Bool {
-  every value: T { @is_off_scale(value) == other.is_off_scale(value) }
-}
-
-// There's just one way to store each choice of off-scale values.
-internal proof fn off_scale_is_stored_one_way<T: Key + Copy + Owned>(a: Book<T>, b: Book<T>) {
-  claim if a.values() == b.values() and a.has_same_off_scale(b) {
-    a.listing.is_off_scale == b.listing.is_off_scale
-  }
-
-  prove every number, value in a.values() { a.is_off_scale_at(number) == a.is_off_scale(value) }
-  prove every number, value in b.values() { b.is_off_scale_at(number) == b.is_off_scale(value) }
-}

@@ -101,23 +101,3 @@ fn Book.check_on_scale(self, number: Int) fails OffScaleValue<T> {
 fn compare_numbers(a: Int, b: Int) -> Comparison {
   if a < b { :lower } else if a == b { :same } else { :higher }
 }
-
-// Whether the book has both values, and lists the first before the second.
-pub spec fn Book.lists_before(self, first: T, second: T) -> Bool {
-  @numbers.get(first) is some(a) and @numbers.get(second) is some(b) and a < b
-}
-
-pub spec fn Book.is_on_scale(self, value: T) -> Bool { @has(value) and not @is_off_scale(value) }
-
-// Whether both values are on the book's scale, and it lists the first before the second.
-pub spec fn Book.ranks_below(self, lower: T, higher: T) -> Bool {
-  @lists_before(lower, higher) and not @is_off_scale(lower) and not @is_off_scale(higher)
-}
-
-pub spec fn Book.ranks_as(self, a: T, b: T, comparison: Comparison) -> Bool {
-  match comparison {
-    :lower => @ranks_below(a, b)
-    :same => a == b and @is_on_scale(a)
-    :higher => @ranks_below(b, a)
-  }
-}

@@ -148,46 +148,3 @@ pub fn Column.push(edit self, value: T?) fails UnknownValue<T> {
     @rows.push(none)
   }
 }
-
-pub spec fn Column.holds(self, values: [T?]) -> Bool {
-  @size() == values.size and every row, value in values { @value(row) == value }
-}
-
-// Whether the codes from `first` on are all in use, and were given out as the rows needed them.
-pub spec fn Column.numbered_as_needed_from(self, first: Size) -> Bool {
-  every number in first..@book().size() {
-    any row in 0..@size() {
-      @rows.get(row) is some(stored) and stored == number and every earlier in 0..row {
-        if @rows.get(earlier) is some(other) { other < number }
-      }
-    }
-  }
-}
-
-// The same, for values that are still to be encoded.
-spec fn Book.lists_as_needed_from(self, first: Size, values: [T?]) -> Bool {
-  every number in first..@size() {
-    any row in 0..values.size {
-      values[row] == some(@values()[number]) and every earlier in 0..row {
-        if values[earlier] is some(other) { @lists_before(other, @values()[number]) }
-      }
-    }
-  }
-}
-
-// The bytes that each row is stored in.
-pub spec fn Column.row_size(self) -> Int { @rows.row_size() }
-
-pub spec fn Book.accepts(self, value: T?) -> Bool {
-  if value is some(present) { @growth == :open or @values().has(present) } else { true }
-}
-
-// Whether this is the earlier book, apart from on-scale values that were added at its end if it's
-// open.
-pub spec fn Book.grew_from(self, earlier: Book<T>) -> Bool {
-  @order == earlier.order
-    and @growth == earlier.growth
-    and @has_same_off_scale(earlier)
-    and earlier.values().is_prefix_of(@values())
-    and (@growth == :open or @size() == earlier.size())
-}

@@ -12,18 +12,6 @@ type Draft<T: Key + Copy + Owned> {
   claim are_numbered(@values, @numbers)
   claim ends_at_last_off_scale(@is_off_scale, @values.size)
 
-// Whether the map has just the list's values, each with its position.
-spec fn are_numbered<T: Key + Copy + Owned>(values: [T], numbers: Map<T, Int>) -> Bool {
-  values.size == numbers.size
-    and (every number, value in values { numbers.get(value) == number })
-    and every value, number in numbers { 0 <= number < values.size and values[number] == value }
-}
-
-// Whether the flags end with a true one, if there are any, and go no further than the book.
-spec fn ends_at_last_off_scale(flags: [Bool], size: Int) -> Bool {
-  flags.size <= size and (flags.size == 0 or flags[flags.size - 1])
-}
-
 fn Draft.empty(order: Order, growth: Growth) -> Draft<T> {
   Draft { values: List<T>(), numbers: Map<T, Int>(), is_off_scale: List<Bool>(), order, growth }
 }

@@ -52,46 +52,3 @@ fn Book.find_guesses(self, recodings: [Recoding<T>], _books: [Book<T>]) -> List<
 
   guesses
 }
-
-// Whether these are just the neighbors on the scale that none of the books settles, from lowest to
-// highest.
-pub spec fn Book.has_guesses(self, guesses: [Guess<T>], books: [Book<T>]) -> Bool {
-  @has_guesses_below(@size(), guesses, books)
-}
-
-spec fn Book.has_guesses_below(self, end: Int, guesses: [Guess<T>], books: [Book<T>]) -> Bool {
-  (every guess in guesses {
-    @numbers.get(guess.higher) is some(number)
-      and number < end
-      and @ranks_below(guess.lower, guess.higher)
-      and @numbers.get(guess.lower) == number - 1
-      and every book in books { not (book.has(guess.lower) and book.has(guess.higher)) }
-  })
-    and (every number in 1..min(end, @size()) {
-      @is_off_scale(@values()[number])
-        or (any book in books { @is_settled_by(book, number) })
-        or any guess in guesses { guess.higher == @values()[number] }
-    })
-    and every later in 0..guesses.size {
-      every earlier in 0..later {
-        @lists_before(guesses[earlier].higher, guesses[later].higher)
-      }
-    }
-}
-
-// Whether the other book has on its scale both the value with this number and the one just below
-// it.
-spec fn Book.is_settled_by(self, other: Book<T>, number: Int) -> Bool {
-  1 <= number < @size()
-    and other.is_on_scale(@values()[number - 1])
-    and other.is_on_scale(@values()[number])
-}
-
-// Whether the target's value with this number is on the source's scale, among its first `count`
-// values.
-spec fn Recoding.ranks_by(self, number: Int, count: Int) -> Bool {
-  0 <= number < @target.size()
-    and @source.is_on_scale(@target.values()[number])
-    and @source.number_of(@target.values()[number]) is some(at)
-    and at < count
-}

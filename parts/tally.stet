@@ -82,7 +82,3 @@ pub fn Tally.trim(self) -> Recoding<T> {
   target.close_if_lacking(@book)
   @book.recoding_to(target.book())
 }
-
-pub spec fn Column.rows_with(self, value: T) -> Int {
-  range_list(0, @size()).count(row => @value(row) == value)
-}

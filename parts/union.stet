@@ -214,135 +214,3 @@ fn collect_values<T: Key + Copy + Owned>(books: [Book<T>], growth: Growth) -> Bo
 
   united.book()
 }
-
-pub spec fn Book.has_just_values_of(self, books: [Book<T>]) -> Bool {
-  every value: T { @has(value) == books.any(book => book.has(value)) }
-}
-
-// Whether this book ranks all of the other's on-scale values in the same order.
-pub spec fn Book.respects(self, other: Book<T>) -> Bool {
-  every low: T {
-    every high: T {
-      if other.ranks_below(low, high) { @ranks_below(low, high) }
-    }
-  }
-}
-
-// Picture the books' values in a queue, one book after another. This says whether `value` is listed
-// after all that are ahead of one place in the queue, but before the value in that place.
-pub spec fn Book.cuts_in(self, value: T, books: [Book<T>], at: Int, number: Int) -> Bool {
-  0 <= at < books.size
-    and 0 <= number < books[at].size()
-    and @lists_before(value, books[at].values()[number])
-    and (every ahead in 0..number { @lists_before(books[at].values()[ahead], value) })
-    and every done in 0..at {
-      every ahead in books[done].values() { @lists_before(ahead, value) }
-    }
-}
-
-// Whether the books' values are listed as they first appear.
-pub spec fn Book.never_cuts_in(self, books: [Book<T>]) -> Bool {
-  every at, book in books {
-    every number in 0..book.size() {
-      every value: T { not @cuts_in(value, books, at, number) }
-    }
-  }
-}
-
-// Whether they're listed as they first appear, each preceded by just what has to rank below it.
-pub spec fn Book.cuts_in_only_as_needed(self, books: [Book<T>]) -> Bool {
-  opaque
-
-  every at, book in books {
-    every number, goal in book.values() {
-      every value: T {
-        if @cuts_in(value, books, at, number) {
-          any higher: T {
-            is_ranked_below(value, higher, books)
-              and (higher == goal or @lists_before(higher, goal))
-          }
-        }
-      }
-    }
-  }
-}
-
-pub spec fn is_ranked_below<T: Key + Copy + Owned>(lower: T, higher: T, books: [Book<T>]) -> Bool {
-  any book in books { book.lists_before(lower, higher) }
-}
-
-pub spec fn Ranking.is_true_of<T: Key + Copy + Owned>(self, books: [Book<T>]) -> Bool {
-  0 <= @book < books.size and books[@book].lists_before(@lower, @higher)
-}
-
-// Whether the books do rank these values so, and the rankings form a circle.
-pub spec fn OrderConflict.is_real<T: Key + Copy + Owned>(self, books: [Book<T>]) -> Bool {
-  @rankings.size > 0
-    and @rankings[@rankings.size - 1].higher == @rankings[0].lower
-    and (every at in 1..@rankings.size { @rankings[at - 1].higher == @rankings[at].lower })
-    and every ranking in @rankings { ranking.is_true_of(books) }
-}
-
-pub spec fn OrderConflict.is_on_scale<T: Key + Copy + Owned>(self, books: [Book<T>]) -> Bool {
-  every ranking in @rankings {
-    books.get(ranking.book) is some(book) and book.ranks_below(ranking.lower, ranking.higher)
-  }
-}
-
-pub spec fn OrderConflict.names_no_book_twice(self) -> Bool {
-  every later in 0..@rankings.size {
-    every earlier in 0..later { @rankings[earlier].book != @rankings[later].book }
-  }
-}
-
-// Whether this book has just the other's on-scale values, in the same sequence.
-pub spec fn Book.is_scale_of(self, other: Book<T>) -> Bool {
-  @is_all_on_scale()
-    and (every value: T { @has(value) == other.is_on_scale(value) })
-    and every a: T {
-      every b: T { @lists_before(a, b) == other.ranks_below(a, b) }
-    }
-}
-
-pub spec fn disagree_on_off_scale<T: Key + Copy + Owned>(books: [Book<T>]) -> Bool {
-  any value: T {
-    books.any(book => book.is_off_scale(value)) and any book in books { book.is_on_scale(value) }
-  }
-}
-
-pub spec fn MixedScale.is_real<T: Key + Copy + Owned>(self, books: [Book<T>]) -> Bool {
-  books.get(@off_scale_in) is some(off)
-    and off.is_off_scale(@value)
-    and books.get(@on_scale_in) is some(on)
-    and on.is_on_scale(@value)
-}
-
-// Whether each of the books' values is off-scale in this book just if it is in its own.
-pub spec fn Book.keeps_off_scale_of(self, books: [Book<T>]) -> Bool {
-  every book in books {
-    every value: T {
-      if book.has(value) { @is_off_scale(value) == book.is_off_scale(value) }
-    }
-  }
-}
-
-// Whether only off-scale values follow an off-scale one, and those are listed as they first appear.
-pub spec fn Book.lists_off_scale_last(self, books: [Book<T>]) -> Bool {
-  every a: T {
-    every b: T {
-      if @lists_before(a, b) and @is_off_scale(a) {
-        @is_off_scale(b) and appears_before(a, b, books)
-      }
-    }
-  }
-}
-
-// Whether, wherever `later` is off-scale, `first` has already appeared in that book or an earlier
-// one.
-pub spec fn appears_before<T: Key + Copy + Owned>(first: T, later: T, books: [Book<T>]) -> Bool {
-  every at, book in books {
-    if book.is_off_scale(later) {
-      book.lists_before(first, later) or any done in 0..at { books[done].has(first) }
-    }
-  }
-}

@@ -1,4 +1,4 @@
-// What the steps of Book.unite claim about off-scale values, and a lemma about adding those last.
+// The terms and the lemma that the steps of Book.unite are proved with, apart from merging scales.
 
 part of codebook
 
@@ -62,4 +62,13 @@ proof fn extending_cuts_in_nowhere<T: Key + Copy + Owned>(
       }
     }
   }
+}
+
+// Whether the target's value with this number is on the source's scale, among its first `count`
+// values.
+spec fn Recoding.ranks_by(self, number: Int, count: Int) -> Bool {
+  0 <= number < @target.size()
+    and @source.is_on_scale(@target.values()[number])
+    and @source.number_of(@target.values()[number]) is some(at)
+    and at < count
 }
