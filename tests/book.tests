@@ -1,4 +1,5 @@
 import codebook { Book, RepeatedValue, UnknownValue }
+import ./helpers
 
 test "values are numbered from 0, in the order given" {
   book = Book<Text>.new(["low", "medium", "high"], :ordered, :closed)
@@ -26,12 +27,16 @@ test "a closed book takes only the values that it has" {
   expect book.values() == ["yes", "no"]
 }
 
-test "books are the same if their codes, order and growth are" {
+test "books are the same if their codes, order, growth and off-scale values are" {
   book = Book<Int>.new([7, 8], :unordered, :open)
   expect book == Book<Int>.new([7, 8], :unordered, :open)
   expect book != Book<Int>.new([8, 7], :unordered, :open)
   expect book != Book<Int>.new([7, 8], :ordered, :open)
   expect book != Book<Int>.new([7, 8], :unordered, :closed)
+
+  expect helpers.book("a b*") == helpers.book("a b*")
+  expect helpers.book("a b*") != helpers.book(each("a b", "a* b", "a* b*"))
+  expect helpers.book("a b") == Book<Text>.new(["a", "b"], :ordered, :closed)
 }
 
 data Place { town: Text, floor: Int? }

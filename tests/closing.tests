@@ -1,18 +1,18 @@
 // When trimming and lumping close a book.
 import codebook { Book, Column, UnknownValue }
-import ./starred
+import ./helpers { book }
 
-fn scale() -> Book<Text> { Book<Text>.new(["low", "medium", "high"], :ordered, :open) }
+fn open_scale() -> Book<Text> { book("low medium high", :ordered, :open) }
 
 test "a value that was trimmed from an ordered book is refused" {
-  trimming = Column.encode(scale(), ["medium", "high", none, "high"]).tally().trim()
+  trimming = Column.encode(open_scale(), ["medium", "high", none, "high"]).tally().trim()
   expect Column.encode(trimming.target, ["low"]) fails UnknownValue { value: "low" }
-  expect trimming.target == Book<Text>.new(["medium", "high"], :ordered, :closed)
+  expect trimming.target == book("medium high")
   expect trimming.table == [none, 0, 1]
 }
 
 test "a value that was lumped away from an ordered book is refused" {
-  column = Column.encode(scale(), ["low", "medium", "high", none, "high"])
+  column = Column.encode(open_scale(), ["low", "medium", "high", none, "high"])
   lumping = column.tally().lump_rare(2, "not high")
   var lumped = lumping.apply(column)
   expect lumped.push("low") fails UnknownValue { value: "low" }
@@ -23,73 +23,71 @@ test "a value that was lumped away from an ordered book is refused" {
 }
 
 test "uniting with the original book puts a trimmed value back in its place" {
-  trimmed = Column.encode(scale(), ["medium", "high", none, "high"]).tally().trim().target
-  union = Book.unite([trimmed, scale()])
-  expect union.book == scale() and union.guesses.is_empty()
+  trimmed = Column.encode(open_scale(), ["medium", "high", none, "high"]).tally().trim().target
+  union = Book.unite([trimmed, open_scale()])
+  expect union.book == open_scale() and union.guesses.is_empty()
 }
 
 test "a book that loses no value stays open" {
-  tally = Column.encode(scale(), ["low", "medium", "high", none, "high"]).tally()
-  for recoding in [tally.trim(), tally.lump_rare(1, "other"), scale().lump(["low"], "low")] {
-    var book = copy recoding.target
-    expect book == scale()
-    book.add("extreme")
-    expect book.code_of("extreme")?.number() == 3
+  tally = Column.encode(open_scale(), ["low", "medium", "high", none, "high"]).tally()
+  for recoding in [tally.trim(), tally.lump_rare(1, "other"), open_scale().lump(["low"], "low")] {
+    var grown = copy recoding.target
+    expect grown == open_scale()
+    grown.add("extreme")
+    expect grown.code_of("extreme")?.number() == 3
   }
 }
 
 test "lumping one value under a new name closes an ordered book" {
-  expect scale().lump(["low"], "Low").target
-    == Book<Text>.new(["Low", "medium", "high"], :ordered, :closed)
+  expect open_scale().lump(["low"], "Low").target == book("Low medium high")
 }
 
 test "an ordered book is closed even if it only loses its top value" {
-  closed = Book<Text>.new(["low", "medium"], :ordered, :closed)
-  expect Column.encode(scale(), ["low", "medium"]).tally().trim().target == closed
-  expect scale().lump(["high"], "medium").target == closed
+  closed = book("low medium")
+  expect Column.encode(open_scale(), ["low", "medium"]).tally().trim().target == closed
+  expect open_scale().lump(["high"], "medium").target == closed
 }
 
 test "trimming with no rows closes an ordered book, unless it had no values to lose" {
-  expect Column.new(scale()).tally().trim().target == Book<Text>.empty(:ordered, :closed)
+  expect Column.new(open_scale()).tally().trim().target == Book<Text>.empty(:ordered, :closed)
 
   empty = Book<Text>.empty(:ordered, :open)
   expect Column.new(empty).tally().trim().target == empty
 }
 
 test "a book that lumping makes unordered stays open" {
-  expect scale().lump(["low", "high"], "ends").target
-    == Book<Text>.new(["ends", "medium"], :unordered, :open)
+  expect open_scale().lump(["low", "high"], "ends").target == book("ends medium", :unordered, :open)
 }
 
 test "an unordered book takes a trimmed value back" {
-  colors = Book<Text>.new(["red", "green", "blue"], :unordered, :open)
-  var book = copy Column.encode(colors, ["blue"]).tally().trim().target
-  expect book == Book<Text>.new(["blue"], :unordered, :open)
-  book.add("red")
-  expect book.code_of("red")?.number() == 1
+  colors = book("red green blue", :unordered, :open)
+  var trimmed = copy Column.encode(colors, ["blue"]).tally().trim().target
+  expect trimmed == book("blue", :unordered, :open)
+  trimmed.add("red")
+  expect trimmed.code_of("red")?.number() == 1
 }
 
 test "a trimmed book keeps its used off-scale values off the scale, and stays open" {
-  colors = starred.book("red green refused*", :unordered, :open)
+  colors = book("red green refused*", :unordered, :open)
   trimming = Column.encode(colors, ["red", "refused"]).tally().trim()
-  expect trimming.target == starred.book("red refused*", :unordered, :open)
+  expect trimming.target == book("red refused*", :unordered, :open)
   expect trimming.table == [0, none, 1]
 }
 
 test "trimming an off-scale value closes even an unordered book" {
-  colors = starred.book("red green refused*", :unordered, :open)
+  colors = book("red green refused*", :unordered, :open)
   trimmed = Column.encode(colors, ["red", "green"]).tally().trim().target
-  expect trimmed == starred.book("red green", :unordered, :closed)
+  expect trimmed == book("red green", :unordered, :closed)
   expect Column.encode(trimmed, ["refused"]) fails UnknownValue { value: "refused" }
 }
 
 test "a union reopens a trimmed book, which doesn't remember what it lost" {
-  survey = starred.book("low medium high refused*", :ordered, :open)
+  survey = book("low medium high refused*", :ordered, :open)
   trimmed = Column.encode(survey, ["medium", "high"]).tally().trim().target
-  expect trimmed == starred.book("medium high")
+  expect trimmed == book("medium high")
 
   var column = Column.new(Book.unite([trimmed, Book<Text>.empty(:ordered, :open)]).book)
   column.push("low")
   column.push("refused")
-  expect column.book() == starred.book("medium high low refused", :ordered, :open)
+  expect column.book() == book("medium high low refused", :ordered, :open)
 }

@@ -1,8 +1,7 @@
 import codebook { Book, Column, DifferentBooks, DifferentSizes, NoOrder }
+import ./helpers { book }
 
-fn rated(values: [Text?]) -> Column<Text> {
-  Column.encode(Book<Text>.new(["low", "medium", "high"], :ordered, :closed), values)
-}
+fn rated(values: [Text?]) -> Column<Text> { Column.encode(book("low medium high"), values) }
 
 test "columns are compared row by row, and a missing row has no answer" {
   before = rated(["low", "high", "medium", none, "low", none])
@@ -29,9 +28,9 @@ test "one column's rows can follow another's" {
 }
 
 test "columns whose open book grew in different ways aren't compared or mixed" {
-  book = Book<Text>.empty(:ordered, :open)
-  var home = Column.encode(book, ["milk"])
-  work = Column.encode(book, ["coffee"])
+  empty = Book<Text>.empty(:ordered, :open)
+  var home = Column.encode(empty, ["milk"])
+  work = Column.encode(empty, ["coffee"])
   expect home.numbers() == work.numbers()
   expect home.matches(work) fails DifferentBooks {}
   expect home.compare(work) fails DifferentBooks {}

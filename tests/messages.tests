@@ -1,7 +1,7 @@
 import codebook { DifferentBooks, DifferentSizes, DroppedValue, MixedOrder, NoOrder }
 import codebook { MixedScale, OffScaleValue, RepeatedValue, UnknownNumber, UnknownValue }
-import codebook { Book, Column, ReversedOrder, SwitchedSide }
-import ./starred { book }
+import codebook { Book, Column, OrderConflict, Ranking, ReversedOrder, SharedName, SwitchedSide }
+import ./helpers { book, code, refusal }
 
 test "each refusal says what's wrong" {
   value: Text = "tea"
@@ -18,14 +18,16 @@ test "each refusal says what's wrong" {
   expect "{MixedScale { value, off_scale_in: 2, on_scale_in: 0 }}"
     == `"tea" is off-scale in book 2, but on-scale in book 0`
   expect "{MixedOrder {}}" == "an ordered code book can't be united with an unordered one"
+  rankings: List<Ranking<Int>> = [
+    Ranking { book: 0, lower: 1, higher: 2 },
+    Ranking { book: 1, lower: 2, higher: 1 },
+  ]
+  expect "{OrderConflict { rankings }}"
+    == "the code books' orders conflict: book 0 has 1 below 2, and book 1 has 2 below 1"
+  expect "{SharedName { value }}" == `renaming would give two values the name "tea"`
   expect "{SwitchedSide { value }}" == `renaming would move "tea" on or off the scale`
   expect "{ReversedOrder { lower: 1, higher: 2 }}"
     == "1 ranks below 2, and renaming would turn them around"
-}
-
-fn refusal<R, E: Shown>(call: fn() -> R fails E) -> Text {
-  _ = call() catch e { return "{e}" }
-  panic("the call should have been refused")
 }
 
 test "an answer that's empty, padded or ends in a carriage return can be seen in its message" {
@@ -45,7 +47,7 @@ test "an integer is bare in a message" {
 
 test "an off-scale empty text can be seen in its messages" {
   survey = Book<Text>.new_with_off_scale(["low", ""], :ordered, :closed, [""])
-  empty = survey.code_of("") else panic("the book has it")
+  empty = code(survey, "")
   expect refusal(() => empty.compare(empty)) == `"" is off the scale, so it has no rank`
   expect refusal(() => Book.unite([survey, Book<Text>.new(["low", ""], :ordered, :closed)]))
     == `"" is off-scale in book 0, but on-scale in book 1`

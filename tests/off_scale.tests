@@ -1,9 +1,7 @@
 // Books with values that are off the scale.
-import codebook {
-  Book, Code, Column, DifferentBooks, DifferentSizes, NoOrder, OffScaleValue, Order,
-}
+import codebook { Book, Column, DifferentBooks, DifferentSizes, NoOrder, OffScaleValue, Order }
 import codebook { RepeatedValue, UnknownValue }
-import ./starred { book }
+import ./helpers { book, code }
 
 test "an off-scale value keeps its place, and has a code like any other" {
   survey = book("low refused* high", each(Order.all), :open)
@@ -41,11 +39,6 @@ test "a value that an open book takes later is on-scale" {
     == book("low refused* high extreme", :ordered, :open)
 }
 
-test "books are the same only if the same values are off-scale" {
-  expect book("a b*") == book("a b*") and book("a b*") != book(each("a b", "a* b", "a* b*"))
-  expect book("a b") == Book<Text>.new(["a", "b"], :ordered, :closed)
-}
-
 test "recoding takes existing data off the scale, and the target says what's off-scale" {
   before = Column.encode(book("low refused high", :ordered, :open), ["refused", none, "high"])
   var after = Column.new(book("low refused* high", :ordered, :open))
@@ -68,10 +61,6 @@ test "a column is saved with its list of off-scale values" {
     saved.off_scale_values(),
   )
   expect Column.from_numbers(loaded, column.numbers()).matches(column) == [true, true, none]
-}
-
-fn code(survey: Book<Text>, value: Str) -> Code<Text> {
-  survey.code_of(value) else panic("the test lists the value")
 }
 
 test "on-scale values rank by their codes, across an off-scale one" {

@@ -1,6 +1,6 @@
 import codebook { Book, Column, DifferentBooks, Order, RepeatedValue, ReversedOrder }
 import codebook { SharedName, SwitchedSide, UnknownValue }
-import ./starred { book }
+import ./helpers { book, code }
 
 fn survey() -> Book<Text> { book("Low Refused* Medium High") }
 
@@ -42,8 +42,8 @@ test "one pair's new name may be another's old value" {
 
 test "a single code is renamed once, and a value that wasn't listed stays itself" {
   renaming = grades().rename([("fair", "good"), ("good", "great")])
-  code = renaming.apply_to_code(grades().code_of("fair") else panic("the book has it"))
-  expect code.value() == "good" and code.number() == 1
+  renamed = renaming.apply_to_code(code(grades(), "fair"))
+  expect renamed.value() == "good" and renamed.number() == 1
   expect renaming.becomes("poor") == "poor" and renaming.becomes("great") == "great"
 }
 

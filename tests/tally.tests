@@ -1,8 +1,7 @@
-import codebook { Book, Column, DifferentBooks, DroppedValue, Tally }
+import codebook { Column, DifferentBooks, DroppedValue, Tally }
+import ./helpers { book }
 
-fn sized(values: [Text?]) -> Column<Text> {
-  Column.encode(Book<Text>.new(["S", "M", "L", "XL"], :ordered, :closed), values)
-}
+fn sized(values: [Text?]) -> Column<Text> { Column.encode(book("S M L XL"), values) }
 
 test "a tally counts the rows of every column that it's given" {
   var tally = sized(["M", none, "M"]).tally()
@@ -11,7 +10,7 @@ test "a tally counts the rows of every column that it's given" {
 }
 
 test "a tally refuses a column of another book" {
-  var tally = Tally<Text>.new(Book<Text>.new(["M", "S"], :ordered, :closed))
+  var tally = Tally<Text>.new(book("M S"))
   expect tally.add(sized(["S"])) fails DifferentBooks {}
   expect tally.count("S") == 0 and tally.count("M") == 0
 }
@@ -19,7 +18,7 @@ test "a tally refuses a column of another book" {
 test "trimming drops the unused values, and keeps the order of the rest" {
   column = sized(["XL", none, "M"])
   trimming = column.tally().trim()
-  expect trimming.target == Book<Text>.new(["M", "XL"], :ordered, :closed)
+  expect trimming.target == book("M XL")
   expect trimming.table == [none, 0, none, 1]
   expect trimming.apply(column).values() == ["XL", none, "M"]
 }

@@ -1,5 +1,5 @@
 import codebook { Book, Column, MixedOrder, MixedScale, Order, OrderConflict, Ranking }
-import ./starred { book }
+import ./helpers { as_they_came, book, refusal }
 
 fn united(scales: [Str]) -> Text {
   Book.unite(scales.map(scale => book(scale))).book.values().join(" ")
@@ -27,7 +27,7 @@ test "a union keeps each book's order" {
   expect united(["", "a b", "a b"]) == "a b"
 }
 
-test "where no book says, the earlier one's value comes first" {
+test "a union places values as they first appear, each after those that its books rank below it" {
   expect united(["low high", "low medium"]) == "low high medium"
   expect united(["a z", "b z"]) == "a b z" and united(["b z", "a z"]) == "b a z"
 }
@@ -89,8 +89,7 @@ test "two books that disagree are reported by one pair of values" {
 }
 
 test "three books can conflict though no two of them do" {
-  message = united(["rock paper", "paper scissors", "scissors rock"]) catch e { "{e}" }
-  expect message
+  expect refusal(() => united(["rock paper", "paper scissors", "scissors rock"]))
     == `the code books' orders conflict: book 0 has "rock" below "paper", and `
       + `book 1 has "paper" below "scissors", and book 2 has "scissors" below "rock"`
 }
@@ -164,8 +163,7 @@ const with_medium: List<Text?> = ["high", "medium", none, "low"]
 test "a value that went to the top of an open book is moved by recoding, and not by uniting" {
   column = Column.encode(book("low high", :ordered, :open), with_medium)
   scale = book("low medium high")
-  message = "{Book.unite([column.book(), scale]).book.values()}" catch e { "{e}" }
-  expect message
+  expect refusal(() => Book.unite([column.book(), scale]))
     == `the code books' orders conflict: book 0 has "high" below "medium", and `
       + `book 1 has "medium" below "high"`
 
@@ -180,11 +178,10 @@ test "uniting before a value is added puts it in its place" {
 }
 
 test "a file can be loaded in pieces, even if one has only a missing row" {
-  empty = Book<Text>.empty(:unordered, :open)
   pieces = [
-    Column.encode(empty, ["tea", none, "milk"]),
-    Column.encode(empty, [none]),
-    Column.encode(empty, ["coffee", "tea"]),
+    as_they_came(["tea", none, "milk"]),
+    as_they_came([none]),
+    as_they_came(["coffee", "tea"]),
   ]
   union = Book.unite(pieces.map(piece => piece.book()))
   expect union.book == book("tea milk coffee", :unordered, :open)
