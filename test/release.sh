@@ -33,25 +33,37 @@ END
 
 readme_example 2 > src/main.stet
 release_prints <<'END'
-low < high < medium
-guessed high < medium
-low < medium < high
-END
-
-readme_example 3 > src/main.stet
-release_prints <<'END'
 low, medium, high, refused, unsure
 not high, high, refused, unsure
 lower, ?, higher, ?
 END
 
+readme_example 3 > src/main.stet
+release_prints <<'END'
+high, ?, refused
+END
+
 readme_example 4 > src/main.stet
+release_prints <<'END'
+low < high < medium
+guessed high < medium
+low < medium < high
+END
+
+readme_example 5 > src/main.stet
+release_prints <<'END'
+XS < S < M < L
+M, small, M, ?, small, L, L
+["extreme", "S", "M", "L"], unordered
+END
+
+readme_example 6 > src/main.stet
 release_prints <<'END'
 ["other", "medium", "high"], off-scale: []
 ["medium", "high", "other"], off-scale: ["other"]
 END
 
-readme_example 5 > src/main.stet
+readme_example 7 > src/main.stet
 release_prints <<'END'
 poor < good < great
 great, ?, good, poor
