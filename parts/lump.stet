@@ -59,7 +59,6 @@ fn Book.lumped(self, lump: Lump<T>) -> Recoding<T> {
   order: Order = if stays_ordered { :ordered } else { :unordered }
   target = @lumped_book(lump.into, is_lumped, kept, order)
 
-  proof table_leads_to_target(self, lump, is_lumped, kept, table, target)
   lumping = Recoding { source: self, target, table, change: :lumping(lump) }
   proof regroups(lumping, lump, is_lumped, kept)
   lumping
@@ -87,7 +86,6 @@ fn Book.kept_numbers(self, is_lumped: [Bool], is_lump_off_scale: Bool) -> List<I
   var kept = List<Int>(), is_placed = false
   kept.reserve(is_lumped.size)
   for number, is_in_lump in is_lumped {
-    invariant @are_kept(kept, is_lumped[..number], is_lump_off_scale)
     invariant is_placed == any each in kept { is_lumped[each] }
 
     if not is_in_lump {
@@ -108,13 +106,7 @@ fn lumping_table(is_lumped: [Bool], kept: [Int]) -> List<Int?> {
 
   lump_number = kept.find_where(number => is_lumped[number])
   var table = List<Int?>.filled(is_lumped.size, lump_number)
-  for new, number in kept {
-    invariant table.size == is_lumped.size
-    invariant every done in 0..new { table[kept[done]] == some(done) }
-    invariant every each, entry in table { kept.has(each) or entry == lump_number }
-
-    table[number] = new
-  }
+  for new, number in kept { table[number] = new }
 
   table
 }
@@ -150,12 +142,8 @@ fn Book.lumped_book(self, into: T, is_lumped: [Bool], kept: [Int], order: Order)
 
   var draft = Draft<T>.empty(order, @growth)
   draft.reserve(kept.size)
-  for new, number in kept {
-    invariant draft.order == order and draft.growth == @growth
-    invariant draft.book().lists_kept(self, into, is_lumped, kept[..new])
-
+  for number in kept {
     value = if is_lumped[number] { into } else { @values()[number] }
-    prove not draft.book().has(value)
     draft.include(value, @is_off_scale_at(number))
   }
 

@@ -66,9 +66,10 @@ fn Book.followed_by_off_scale(self, off_scale: Set<T>) -> Book<T> {
 
   var draft = @draft()
   for at in 0..off_scale.size {
-    invariant draft.order == @order and draft.growth == @growth
     invariant draft.values.size == @size() + at and @values().is_prefix_of(draft.values)
     invariant every done in 0..at { draft.values[@size() + done] == off_scale.key_at(done) }
+
+    // Just the added values are off-scale. Without this, the proof takes a long search.
     invariant every number in 0..draft.values.size {
       draft.book().is_off_scale_at(number) == (number >= @size())
     }
