@@ -17,9 +17,9 @@ pub type Book<T: Key + Copy + Owned> {
   claim are_numbered(@listing.values, @numbers.value)
   claim ends_at_last_off_scale(@listing.is_off_scale, @listing.values.size)
 
-// `is_off_scale` has a flag for each number, and ends at the last value that's off-scale.
-// It's shared along with the values, since a third pointer in a book, or a Set, makes comparing
-// single codes several times slower.
+// `is_off_scale` has a flag for each number, and ends at the last value that's off-scale. It's
+// shared along with the values, since a third pointer in a book, or a Set, makes comparing single
+// codes several times slower.
 data Listing<T: Owned> { values: List<T>, is_off_scale: List<Bool> }
 
 // What makes two books the same. The map is left out, since it follows from the list.

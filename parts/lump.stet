@@ -107,7 +107,6 @@ fn lumping_table(is_lumped: [Bool], kept: [Int]) -> List<Int?> {
   lump_number = kept.find_where(number => is_lumped[number])
   var table = List<Int?>.filled(is_lumped.size, lump_number)
   for new, number in kept { table[number] = new }
-
   table
 }
 

@@ -43,8 +43,8 @@ pub spec fn Recoding.keeps_ranks_on_scale(self) -> Bool {
 }
 
 // Whether the table uses each new number only after all the lower ones, leaving out the values that
-// move on or off the scale. That puts a lump in the place of the first of its other values, and
-// leaves the others in their sequence.
+// move on or off the scale. That puts a lump in the place of its first value that doesn't move, and
+// leaves the values outside it in their sequence.
 pub spec fn Recoding.numbers_in_turn(self) -> Bool {
   every number, entry in @table {
     entry is some(new)
